@@ -1,0 +1,67 @@
+// Flies one rocket through a table. A flight depends on nothing but the rocket and the rows.
+import ./rocket { Rocket, State, nose_direction, ticks_per_second }
+import ./timetable { Row }
+
+// What happened during one row.
+pub data Leg {
+  end: State,
+  peak_stress: Int,
+  // The state after each second. It stops early if the rocket is lost.
+  track: List<State>,
+}
+
+pub fn fly_row(rocket: Rocket, start: State, row: Row) -> Leg {
+  claim result.end.fuel_grams <= start.fuel_grams
+
+  // A rocket that's overstressed is lost, and nothing brings it back.
+  claim if result.peak_stress > 40_000 { result.end.phase is :broke_up }
+  claim if start.is_lost() { identical(result.end, start) }
+
+  nose = nose_direction(row.tilt)
+  var state = start, peak_stress = 0, track = List<State>()
+  for tick in 1..row.seconds * ticks_per_second + 1 {
+    if state.is_lost() { break }
+    state = rocket.tick(state, nose, row.throttle)
+    peak_stress = max(peak_stress, state.stress)
+    if tick % ticks_per_second == 0 or state.is_lost() { track.push(state) }
+  }
+
+  Leg { end: state, peak_stress, track }
+}
+
+pub data Flight { rocket: Rocket, legs: List<Leg> }
+
+// Returns the state as this row begins.
+pub fn Flight.before(self, row: Size) -> State {
+  require row <= @legs.size
+
+  if row == 0 { @rocket.on_pad() } else { @legs[row - 1].end }
+}
+
+// Returns the state as the table ends, which is when the engine stops for good.
+pub fn Flight.end(self) -> State { @before(@legs.size) }
+
+pub fn fly(rocket: Rocket, rows: [Row]) -> Flight {
+  // Each row is obeyed in turn, from where the one before left off.
+  claim result.rocket == rocket and result.legs.size == rows.size
+  claim every at in 0..rows.size {
+    identical(result.legs[at], fly_row(rocket, result.before(at), rows[at]))
+  }
+
+  var flight = Flight { rocket, legs: [] }
+  for row in rows { flight.legs.push(fly_row(rocket, flight.end(), row)) }
+  flight
+}
+
+// Tables that begin alike fly alike, to the last bit, whatever comes after.
+pub proof fn later_rows_change_nothing_earlier(rocket: Rocket, a: [Row], b: [Row], shared: Size) {
+  require shared <= a.size, shared <= b.size, a[..shared] == b[..shared]
+
+  claim if fly(rocket, a) returns first {
+    if fly(rocket, b) returns second {
+      every at in 0..shared { identical(first.legs[at], second.legs[at]) }
+    }
+  }
+
+  if shared > 0 { later_rows_change_nothing_earlier(rocket, a, b, shared - 1) }
+}
