@@ -1,0 +1,67 @@
+// The player's work on one mission: the table, its earlier versions, and the best one so far.
+import ./mission { Mission, fly_all }
+import ./timetable { Row, Timetable }
+
+// This table teaches the game. The light rocket breaks up, the normal one reaches orbit, and the
+// underpowered one falls back.
+const opening_rows = [
+  Row { seconds: 50, tilt: 10, throttle: 92 },
+  Row { seconds: 60, tilt: 40, throttle: 80 },
+  Row { seconds: 120, tilt: 90, throttle: 0 },
+  Row { seconds: 50, tilt: 90, throttle: 55 },
+]
+
+pub data Best { fuel: Size, plan: Timetable }
+
+pub type Attempt {
+  pub readonly mission: Mission,
+  pub readonly plan: Timetable,
+  pub readonly best: Best? = none,
+  past: List<Timetable> = [],
+}
+  // No table has more rows than the mission allows, even after an undo.
+  claim @plan.max_rows == @mission.max_rows
+  claim every earlier in @past { earlier.max_rows == @mission.max_rows }
+  // The best score was earned by the table that's kept with it.
+  claim if @best is some(best) {
+    best.plan.max_rows == @mission.max_rows and score_of(@mission, best.plan.rows) == best.fuel
+  }
+  // The best score never goes down.
+  claim every method {
+    if old @best is some(before) { @best is some(after) and after.fuel >= before.fuel }
+  }
+
+fn score_of(mission: Mission, rows: [Row]) -> Size? { mission.score(fly_all(rows)) }
+
+pub fn Attempt.new(mission: Mission) -> Attempt {
+  claim result.mission == mission
+
+  Attempt { mission, plan: Timetable(opening_rows, mission.max_rows) }
+}
+
+pub fn Attempt.is_edited(self) -> Bool { not @past.is_empty() }
+
+// Replaces the table with as many of these rows as fit. This can't be undone by itself, so call
+// `checkpoint` first.
+pub fn Attempt.set_rows(edit self, rows: [Row]) {
+  require not rows.is_empty()
+
+  claim @plan.rows == rows[..min(rows.size, @mission.max_rows)]
+  claim if score_of(@mission, @plan.rows) is some(fuel) {
+    @best is some(best) and best.fuel >= fuel
+  }
+
+  @plan = Timetable(rows, @mission.max_rows)
+  fuel = score_of(@mission, @plan.rows) else return
+  if @best is some(best) and best.fuel >= fuel { return }
+  @best = Best { fuel, plan: @plan }
+}
+
+// Makes the current table the one that the next undo returns to.
+pub fn Attempt.checkpoint(edit self) { @past.push(@plan) }
+
+// Returns false if there's nothing to undo.
+pub fn Attempt.undo(edit self) -> Bool {
+  @plan = @past.pop() else return false
+  true
+}
