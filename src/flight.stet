@@ -41,6 +41,28 @@ pub fn Flight.before(self, row: Size) -> State {
 // Returns the state as the table ends, which is when the engine stops for good.
 pub fn Flight.end(self) -> State { @before(@legs.size) }
 
+// Returns the state after each second of the table, for as long as the rocket lasts.
+pub fn Flight.track(self) -> List<State> { @legs.flat_map(leg => leg.track) }
+
+// This is longer than a lap of any orbit that a mission accepts.
+pub const coast_seconds = 3600
+
+// Returns the state after each second that follows the table. It's only for pictures, since a
+// flight is judged as the table ends.
+pub fn Flight.coast(self) -> List<State> {
+  if @end().phase is not :flying { return [] }
+
+  drift = Row { seconds: 600, tilt: 90, throttle: 0 }
+  var state = @end(), track = List<State>()
+  for _ in 0..coast_seconds / drift.seconds {
+    leg = fly_row(@rocket, state, drift)
+    state = leg.end
+    track.extend(leg.track)
+  }
+
+  track
+}
+
 pub fn fly(rocket: Rocket, rows: [Row]) -> Flight {
   // Each row is obeyed in turn, from where the one before left off.
   claim result.rocket == rocket and result.legs.size == rows.size

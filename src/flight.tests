@@ -3,8 +3,6 @@ import ./timetable { Timetable }
 
 const ascent = [row(50, 10, 90), row(60, 40, 80), row(110, 90, 0), row(50, 90, 60)]
 
-fn whole_track(flight: Flight) -> List<State> { flight.legs.flat_map(leg => leg.track) }
-
 test "a whole ascent agrees with a plain simulation in x and y, with much shorter steps" {
   vehicle = each(Rocket.all)
   var x = 0.0, y = 700e3, vx = 0.0, vy = 0.0, mass = F64(vehicle.empty_mass + vehicle.full_tank)
@@ -50,18 +48,24 @@ test "editing a row leaves every earlier second alone" (vehicle: Rocket, edited:
   var rows: List<Row> = ascent
   rows[at] = edited
   before = timetable.start_time(rows, at)
-  expect whole_track(fly(vehicle, rows))[..before] == whole_track(fly(vehicle, ascent))[..before]
+  expect fly(vehicle, rows).track()[..before] == fly(vehicle, ascent).track()[..before]
 }
 
 test "splitting a row changes no flight" {
   (vehicle, at) = (each(Rocket.all), each(0..4))
   var plan = Timetable(ascent, 5)
   plan.split(at)
-  expect whole_track(fly(vehicle, plan.rows)) == whole_track(fly(vehicle, ascent))
+  expect fly(vehicle, plan.rows).track() == fly(vehicle, ascent).track()
 }
 
 test "no table makes a flight's numbers blow up" (vehicle: Rocket, ending: [Row; 3]) {
   flight = fly(vehicle, ascent[..each(0..=4)] + ending)
-  expect whole_track(flight).all(state => state.motion.speed() < 6000.0)
+  expect flight.track().all(state => state.motion.speed() < 6000.0)
   expect F64(flight.end().motion.orbit().lowest) <= flight.end().motion.height + 0.001
+}
+
+test "after the table, a rocket coasts on or falls back" {
+  expect fly(:normal, ascent).coast().size == coast_seconds
+  expect fly(:normal, ascent[..3]).coast().last() is some(end) and end.is_lost()
+  expect fly(:normal, [row(1, 0, 0)]).coast().is_empty()
 }

@@ -18,19 +18,19 @@ pub fn solution(mission: Mission) -> List<Row> {
       row(7, 96, 96),
     ]
     :cloud_atlas => [
-      row(28, 15, 100),
-      row(32, 34, 83),
-      row(54, 66, 80),
-      row(11, 77, 97),
-      row(126, 111, 0),
-      row(136, 93, 7),
+      row(32, 11, 100),
+      row(26, 31, 71),
+      row(56, 70, 99),
+      row(43, 87, 17),
+      row(282, 90, 0),
+      row(6, 87, 94),
     ]
     :storm_watch => [
-      row(60, 15, 83),
-      row(29, 54, 97),
-      row(66, 75, 54),
-      row(237, 68, 0),
-      row(53, 91, 13),
+      row(32, 11, 93),
+      row(41, 41, 87),
+      row(58, 65, 76),
+      row(213, 90, 0),
+      row(65, 92, 16),
     ]
     :jet_stream => [row(67, 14, 86), row(69, 69, 81), row(182, 177, 0), row(213, 92, 4)]
     :the_eye => [row(74, 12, 91), row(56, 69, 81), row(274, 120, 5)]

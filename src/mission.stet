@@ -8,8 +8,8 @@ import ./timetable { Row, RowLimit }
 // score, in kilograms, and a little short of the best that's known.
 pub table Mission | title: Str         | floor: Int | ceiling: Int | max_rows: RowLimit | par: Size {
   first_light     | "First Light"      | 70_000     | 600_000      | 7                  | 800
-  cloud_atlas     | "Cloud Atlas"      | 100_000    | 500_000      | 6                  | 750
-  storm_watch     | "Storm Watch"      | 130_000    | 450_000      | 5                  | 650
+  cloud_atlas     | "Cloud Atlas"      | 120_000    | 500_000      | 6                  | 750
+  storm_watch     | "Storm Watch"      | 140_000    | 450_000      | 5                  | 650
   jet_stream      | "Jet Stream"       | 160_000    | 420_000      | 4                  | 500
   the_eye         | "Eye of the Storm" | 170_000    | 400_000      | 3                  | 300
 }

@@ -17,7 +17,7 @@ test "an orbit is judged to the meter" {
   expect Mission.first_light.verdict(orbiting(70.0005, 599.9995)) is :in_orbit
   expect Mission.first_light.verdict(orbiting(69.9995, 300.0)) is :falls_back
   expect Mission.first_light.verdict(orbiting(100.0, 600.0005)) is :too_high
-  expect Mission.cloud_atlas.verdict(orbiting(99.9995, 300.0)) is :too_low
+  expect Mission.cloud_atlas.verdict(orbiting(119.9995, 300.0)) is :too_low
 }
 
 test "each way to fail has its own verdict" {

@@ -28,9 +28,6 @@ pub fn air_density(height: F64) -> F64 {
   if height >= F64(atmosphere_top) { 0.0 } else { surface_density * (-height / scale_height).exp() }
 }
 
-// The sideways speed of a circular orbit.
-pub fn circular_speed(height: F64) -> F64 { (gravity_parameter / (radius + height)).sqrt() }
-
 // The extreme heights of an orbit. They're rounded outward, so rounding never flatters a flight.
 pub data Orbit {
   lowest: Int,    // negative if the path meets the ground

@@ -9,7 +9,6 @@ test "the air thins with height, and ends at the top of the atmosphere" {
 }
 
 test "circular speed gives a circular orbit" {
-  expect circular_speed(100_000.0).is_near(2450.0, 0.001)
   expect is_about(Motion { height: 100_000.0, side_speed: 2450.0 }.orbit(), 100_000, 100_000)
 }
 

@@ -1,9 +1,11 @@
 // What the screen shows, and what each key does.
 import extra/term_ui as ui
 import extra/tui { Key, Run }
+import ./advice
+import ./charts
 import ./display { muted, strong }
 import ./game { Action, Game }
-import ./mission { Mission, fly_all }
+import ./mission { Fleet, Mission, fly_all }
 import ./rocket { max_stress }
 import ./sheet
 
@@ -64,12 +66,12 @@ fn editor(edit game: Game) {
   // Flying is quick enough to do for every frame, so what's shown can't be out of date.
   fleet = fly_all(game.rows())
   heading(game)
-  ui.spacer()
+  ui.canvas((edit frame) => charts.draw(edit frame, game, fleet))
   ui.canvas(height: :fixed(sheet.height(game.rows().size)), (edit frame) => {
     sheet.draw(edit frame, game, fleet)
   })
 
-  ui.label(game.notice, style: display.warning)
+  status_line(game, fleet)
   key_line([
     ("arrows", "move"),
     ("+ - [ ] 0-9", "edit"),
@@ -90,6 +92,12 @@ fn heading(game: Game) {
 
   limits = "between {mission.floor / 1000} and {mission.ceiling / 1000} km"
   ui.label("Put all three in orbit {limits}. Air stress over {max_stress / 1000} kPa is fatal.")
+}
+
+fn status_line(game: Game, fleet: Fleet) {
+  if not game.notice.is_empty() { return ui.label(game.notice, style: display.warning) }
+  style = if game.mission.score(fleet) is none { display.plain } else { display.good }
+  ui.label(advice.advise(game.mission, fleet), style: style)
 }
 
 fn key_line(keys: [(Str, Str)]) {

@@ -59,6 +59,11 @@ test "the same table gives the same screen, however it was reached" {
   expect screen_after("aa]]xjxnp99\ruuuuuukkk") == screen_after("")
 }
 
+test "the advice follows the table" {
+  expect screen_after("").contains("Light breaks up in row 2.")
+  expect screen_after(winning_keys).contains("All in orbit, with 610 kg left at worst.")
+}
+
 test "a refused number is explained" {
   expect screen_after("ll101\r").contains("Throttle goes from 0 to 100.")
 }
@@ -79,4 +84,26 @@ test "no keys break the screen" (choices: [u8; 16]) {
     session.send_event(events[choice % events.size])
     expect not render(edit session, edit game).text().contains("…")
   }
+}
+
+// Returns the lines of the charts.
+fn charts_after(keys: Str) -> List<Text> { screen_after(keys).lines()[2..12].map(line => "{line}") }
+
+test "the charts mark the atmosphere, the mission's limits, the selected row and each loss" {
+  lines = charts_after("j")
+  expect lines[0].starts_with(" 160") and lines[0].contains(" 600 ")
+  expect lines[4].starts_with("  70 ⡀⡀⡀")
+  expect lines[8].count("✗") == 2
+  expect lines[9].starts_with(" row 1─────2━━━━━━━━3───────────────4──────")
+}
+
+test "the climb's scales grow to hold a long, high flight" {
+  expect charts_after("ll--jj300\r")[0].starts_with(" 160")
+  expect charts_after("l0\rhjxxx999\r")[0].starts_with("2560")
+}
+
+test "the longest table fits any terminal" {
+  size = each((80, 20), (81, 23), (300, 90))
+  screen = frame_after("l0\rhjxxxaaaaaa" + "999\rk".repeat(7), size).text()
+  expect screen.contains("7  99:54 999s") and screen.count("✗ escapes") == 3
 }
