@@ -15,7 +15,6 @@ const axis_width = 5
 const least_seconds = 300
 const least_height = 160_000
 
-const air = Ink { layer: :backdrop, style: Style { color: :blue } }
 const limit = Ink { layer: :backdrop, style: Style { color: :green } }
 
 // A plotting area, with room on its left for heights and a line below it for a caption.
@@ -40,7 +39,7 @@ fn draw_climb(edit frame: Frame, columns: Int, game: Game, fleet: Fleet) {
   }
 
   chart.label(edit frame, chart.top_height, muted)
-  chart.rule(edit frame, atmosphere_top, air)
+  chart.rule(edit frame, atmosphere_top, display.air_ink)
   for rocket in Rocket.all { chart.plot(rocket, tracks[Int(rocket)]) }
   chart.dots.draw(edit frame, axis_width, 0)
   for rocket in Rocket.all { chart.mark_loss(edit frame, rocket, tracks[Int(rocket)]) }
@@ -98,14 +97,13 @@ fn Chart.rule(edit self, edit frame: Frame, height: Int, ink: Ink) {
 }
 
 fn Chart.plot(edit self, rocket: Rocket, track: [State]) {
-  ink = Ink { layer: :path, style: Style { color: display.color_of(rocket) } }
+  ink = display.path_ink(rocket)
   for at, state in track { @dots.plot(@x(at + 1), @y(state.motion.height), ink) }
 }
 
 fn Chart.mark_loss(self, edit frame: Frame, rocket: Rocket, track: [State]) {
   if track.last() is some(end) and end.is_lost() {
-    style = Style { color: display.color_of(rocket), bold: true }
-    frame.put(@column(track.size), @line(end.motion.height), "✗", style)
+    frame.put(@column(track.size), @line(end.motion.height), "✗", display.badge(rocket))
   }
 }
 

@@ -1,5 +1,7 @@
 // The colors and number formats that all of the screens share.
 import extra/tui { Color, Style }
+import ./dots { Ink }
+import ./mission { Verdict }
 import ./rocket { Rocket }
 
 pub const plain = Style {}
@@ -9,10 +11,23 @@ pub const good = Style { color: :green, bold: true }
 pub const warning = Style { color: :yellow }
 pub const bad = Style { color: :red, bold: true }
 
-pub table color_of(rocket: Rocket) -> Color {
+table color_of(rocket: Rocket) -> Color {
   :light        => :cyan
   :normal       => :yellow
   :underpowered => :magenta
+}
+
+pub const air_ink = Ink { layer: :backdrop, style: Style { color: :blue } }
+
+pub fn path_ink(rocket: Rocket) -> Ink {
+  Ink { layer: :path, style: Style { color: color_of(rocket) } }
+}
+
+// The style of a rocket's name, and of the marks that stand for it.
+pub fn badge(rocket: Rocket) -> Style { Style { color: color_of(rocket), bold: true } }
+
+pub fn verdict(fate: Verdict) -> (Text, Style) {
+  if fate is :in_orbit { ("✓ {fate.title}", good) } else { ("✗ {fate.title}", bad) }
 }
 
 pub fn clock(seconds: Int) -> Text { "{seconds / 60}:{(seconds % 60).zero_pad(2)}" }

@@ -5,11 +5,11 @@ const braille_blank = 0x2800
 const dot_bits = [[0x01, 0x08], [0x02, 0x10], [0x04, 0x20], [0x40, 0x80]]
 
 // A cell has only one style, so ink of a higher layer hides what's under it in the same cell.
-pub type Layer = backdrop | path
+pub type Layer = backdrop | ground | path
 
 pub data Ink { layer: Layer, style: Style }
 
-pub const faint = Ink { layer: :backdrop, style: Style { dim: true } }
+const faint = Ink { layer: :backdrop, style: Style { dim: true } }
 
 type Cell { bits: Int = 0, ink: Ink = faint }
 

@@ -6,8 +6,7 @@ import io
 import screen_io { ScreenIo }
 import terminal
 import extra/term_ui as ui
-import ./game { Game }
-import ./view
+import ./view { App }
 
 // One Table to Orbit: a game in which one table of settings has to launch three rockets.
 data Options is cli.Cli {}
@@ -16,10 +15,10 @@ data Options is cli.Cli {}
 const time_to_stop = 5s
 
 // Takes over the terminal, runs the view until it ends, and then puts the terminal back.
-fn run_on_screen(edit game: Game) -> ui.Ending {
+fn run_on_screen(edit app: App) -> ui.Ending {
   (ending, received) = terminal.full_screen(time_to_stop, screen => with ScreenIo = screen.io() {
     options = ui.Options { uses_mouse: false, uses_alt: false }
-    ui.run(edit game, options, (edit draft, edit provider) => with ui.View = edit provider {
+    ui.run(edit app, options, (edit draft, edit provider) => with ui.View = edit provider {
       view.show(edit draft)
     })
   })
@@ -31,8 +30,8 @@ fn run_on_screen(edit game: Game) -> ui.Ending {
 
 fn main() -> u8 {
   _ = cli.read<Options>("orbit") catch e { return cli.report(e) }
-  var game = Game()
-  ending = run_on_screen(edit game) catch e {
+  var app = App()
+  ending = run_on_screen(edit app) catch e {
     return io.report(1, "orbit: can't use the terminal: {e}")
   }
 

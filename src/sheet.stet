@@ -1,6 +1,6 @@
 // Draws the table, with each rocket's flight beside the rows and its fate below them.
 import extra/tui { Frame, Style }
-import ./display { bad, good, muted, plain, strong, thousands }
+import ./display { bad, muted, plain, strong, thousands }
 import ./flight { Flight, Leg }
 import ./game { Game }
 import ./mission { Fleet, Mission }
@@ -68,8 +68,7 @@ fn draw_flight(edit frame: Frame, left: Int, mission: Mission, flight: Flight) {
   for line in 0..top + fate_height { frame.put(left, line, "│", muted) }
   frame.put(left, top, "┼" + "─".repeat(rocket_width - 1), muted)
 
-  title_style = Style { color: display.color_of(flight.rocket), bold: true }
-  frame.put(left + 2, 0, flight.rocket.title, title_style)
+  frame.put(left + 2, 0, flight.rocket.title, display.badge(flight.rocket))
   frame.put(left + 1, 1, "    km   m/s  kPa", muted)
   for at, leg in flight.legs {
     if not flight.before(at).is_lost() { draw_leg(edit frame, left, heading_height + at, leg) }
@@ -98,7 +97,7 @@ fn draw_leg(edit frame: Frame, left: Int, line: Int, leg: Leg) {
 }
 
 // A rocket that's climbing or falling slower than this many meters a second is shown as level.
-pub const level_speed = 50.0
+const level_speed = 50.0
 
 fn trend(state: State) -> Str {
   match state.phase {
@@ -123,9 +122,8 @@ fn draw_fate(edit frame: Frame, left: Int, top: Int, mission: Mission, end: Stat
     put_right(edit frame, left + 18, top + 1, "{end.fuel()} kg", plain)
   }
 
-  verdict = mission.verdict(end)
-  (mark, style) = if verdict is :in_orbit { ("✓", good) } else { ("✗", bad) }
-  frame.put(left + 2, top + 2, "{mark} {verdict.title}", style)
+  (text, style) = display.verdict(mission.verdict(end))
+  frame.put(left + 2, top + 2, text, style)
 }
 
 fn judged(is_acceptable: Bool) -> Style {

@@ -6,6 +6,7 @@ import ./charts
 import ./display { muted, strong }
 import ./game { Action, Game }
 import ./mission { Fleet, Mission, fly_all }
+import ./replay { Replay }
 import ./rocket { max_stress }
 import ./sheet
 
@@ -38,20 +39,55 @@ const bindings: List<(Key, Action)> = [
   (:char('p'), :previous_mission),
 ]
 
+type Screen = editor | launch(Replay)
+
+pub type App { pub readonly game: Game, screen: Screen = :editor }
+
+pub fn App.new() -> App { App { game: Game() } }
+
 // This runs again after every key or timer, so change the state only inside a handler, such as
 // `if ui.is_pressed(…)` or `if ui.every(…)`.
-pub fn show(edit game: Game) {
+pub fn show(edit app: App) {
   ui.with_size((columns, lines) => {
     if columns < sheet.width or lines < min_lines {
       ui.text(
         "The game needs a terminal of at least {sheet.width} by {min_lines}. Press q to quit."
       )
     } else {
-      editor(edit game)
+      screen(edit app)
     }
   })
 
   if ui.is_pressed(:char('q')) { ui.quit() }
+}
+
+fn screen(edit app: App) {
+  match edit app.screen {
+    :editor => {
+      editor(edit app.game)
+      if ui.is_pressed(:char(' ')) {
+        app.game.apply(:enter)
+        app.screen = :launch(Replay(app.game.mission, app.game.rows()))
+      }
+    }
+    :launch(film) => {
+      launch(edit film)
+      if is_dismissed() { app.screen = :editor }
+    }
+  }
+}
+
+fn is_dismissed() -> Bool {
+  ui.is_pressed(:char(' '))
+    or ui.is_pressed(:escape)
+    or ui.is_pressed(:enter)
+    or ui.is_pressed(:char('q'))
+}
+
+fn launch(edit film: Replay) {
+  if not film.is_over() and ui.every("frame", replay.frame_time) { film.advance() }
+  ui.canvas((edit frame) => film.draw(edit frame))
+  key_line([("space", "back to the table")])
 }
 
 fn editor(edit game: Game) {
@@ -77,6 +113,7 @@ fn editor(edit game: Game) {
     ("+ - [ ] 0-9", "edit"),
     ("a", "add"),
     ("x", "delete"),
+    ("space", "launch"),
     ("q", "quit"),
   ])
 }

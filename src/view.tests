@@ -7,15 +7,15 @@ const right = "\x1b[C"
 // Two edits to the opening table that win the first mission.
 const winning_keys = "ll--jjj59\r"
 
-fn render(edit session: ui.Session, edit game: Game) -> Frame {
-  session.render((edit provider) => with ui.View = edit provider { show(edit game) })
+fn render(edit session: ui.Session, edit app: App) -> Frame {
+  session.render((edit provider) => with ui.View = edit provider { show(edit app) })
 }
 
 // Returns the screen after these keys are typed.
 fn frame_after(keys: Str, size: (Int, Int) = (80, 24)) -> Frame {
-  var game = Game(), session = ui.Session.new(size)
+  var app = App(), session = ui.Session.new(size)
   session.send_keys(keys)
-  render(edit session, edit game)
+  render(edit session, edit app)
 }
 
 fn screen_after(keys: Str) -> Text { frame_after(keys).text() }
@@ -69,20 +69,20 @@ test "a refused number is explained" {
 }
 
 test "a small terminal is told what it needs, and takes no edits unseen" {
-  var game = Game(), session = ui.Session.new(each((79, 24), (80, 19)))
+  var app = App(), session = ui.Session.new(each((79, 24), (80, 19)))
   session.send_keys("xq")
-  _ = render(edit session, edit game)
-  expect game.rows().size == 4 and session.has_quit()
+  _ = render(edit session, edit app)
+  expect app.game.rows().size == 4 and session.has_quit()
   expect frame_after("", (79, 24)).text().contains("at least 80 by 20")
 }
 
 test "no keys break the screen" (choices: [u8; 16]) {
-  var game = Game(), session = ui.Session.new((80, 24))
-  _ = render(edit session, edit game)
+  var app = App(), session = ui.Session.new((80, 24))
+  _ = render(edit session, edit app)
   for choice in choices {
     events = session.active_events().filter(event => event != :key(:char('q'), :plain))
     session.send_event(events[choice % events.size])
-    expect not render(edit session, edit game).text().contains("…")
+    expect not render(edit session, edit app).text().contains("…")
   }
 }
 
@@ -106,4 +106,15 @@ test "the longest table fits any terminal" {
   size = each((80, 20), (81, 23), (300, 90))
   screen = frame_after("l0\rhjxxxaaaaaa" + "999\rk".repeat(7), size).text()
   expect screen.contains("7  99:54 999s") and screen.count("✗ escapes") == 3
+}
+
+test "Space plays the launch, which takes no edits, and then goes back to the same table" {
+  var app = App(), session = ui.Session.new((80, 24))
+  session.send_keys(" x")
+  expect render(edit session, edit app).text().contains("T+0:00  Row 1: tilt 10°, throttle 92%")
+  session.advance(50ms)
+  expect render(edit session, edit app).text().contains("T+0:01")
+
+  session.send_keys(each(" ", "q", "\r"))
+  expect render(edit session, edit app).text() == screen_after("") and not session.has_quit()
 }
