@@ -5,6 +5,7 @@ import ./advice
 import ./charts
 import ./display { muted, strong }
 import ./game { Action, Game }
+import ./help
 import ./mission { Fleet, Mission, fly_all }
 import ./replay { Replay }
 import ./rocket { max_stress }
@@ -39,7 +40,7 @@ const bindings: List<(Key, Action)> = [
   (:char('p'), :previous_mission),
 ]
 
-type Screen = editor | launch(Replay)
+type Screen = editor | help | launch(Replay)
 
 pub type App { pub readonly game: Game, screen: Screen = :editor }
 
@@ -65,29 +66,34 @@ fn screen(edit app: App) {
   match edit app.screen {
     :editor => {
       editor(edit app.game)
+      if ui.is_pressed(:char('?')) { app.screen = :help }
       if ui.is_pressed(:char(' ')) {
         app.game.apply(:enter)
         app.screen = :launch(Replay(app.game.mission, app.game.rows()))
       }
     }
+    :help => {
+      help.show()
+      offer_way_back(edit app)
+    }
     :launch(film) => {
       launch(edit film)
-      if is_dismissed() { app.screen = :editor }
+      offer_way_back(edit app)
     }
   }
 }
 
-fn is_dismissed() -> Bool {
-  ui.is_pressed(:char(' '))
-    or ui.is_pressed(:escape)
-    or ui.is_pressed(:enter)
-    or ui.is_pressed(:char('q'))
+// Here q goes back too, so that leaving a page never ends the game by accident.
+fn offer_way_back(edit app: App) {
+  key_line([("space", "back to the table")])
+  for key in [Key.char(' '), Key.escape, Key.enter, Key.char('q')] {
+    if ui.is_pressed(key) { app.screen = :editor }
+  }
 }
 
 fn launch(edit film: Replay) {
   if not film.is_over() and ui.every("frame", replay.frame_time) { film.advance() }
   ui.canvas((edit frame) => film.draw(edit frame))
-  key_line([("space", "back to the table")])
 }
 
 fn editor(edit game: Game) {
@@ -110,10 +116,12 @@ fn editor(edit game: Game) {
   status_line(game, fleet)
   key_line([
     ("arrows", "move"),
-    ("+ - [ ] 0-9", "edit"),
+    ("+-[]", "edit"),
     ("a", "add"),
     ("x", "delete"),
+    ("u", "undo"),
     ("space", "launch"),
+    ("?", "help"),
     ("q", "quit"),
   ])
 }

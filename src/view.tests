@@ -118,3 +118,10 @@ test "Space plays the launch, which takes no edits, and then goes back to the sa
   session.send_keys(each(" ", "q", "\r"))
   expect render(edit session, edit app).text() == screen_after("") and not session.has_quit()
 }
+
+test "the help fits the smallest terminal, and leads back to the table" {
+  screen = frame_after("?", (80, 20)).text()
+  expect screen.contains("next or previous mission") and screen.contains("back to the table")
+  expect not screen.contains("…")
+  expect screen_after("?x ") == screen_after("")
+}
