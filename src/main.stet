@@ -6,6 +6,7 @@ import io
 import screen_io { ScreenIo }
 import terminal
 import extra/term_ui as ui
+import ./summary
 import ./view { App }
 
 // One Table to Orbit: a game in which one table of settings has to launch three rockets.
@@ -35,6 +36,7 @@ fn main() -> u8 {
     return io.report(1, "orbit: can't use the terminal: {e}")
   }
 
+  for line in summary.summarize(app.game.attempts) { Console.print(line) }
   match ending {
     :quit => 0
     :interrupted => 130  // as a shell reports Ctrl-C

@@ -19,6 +19,18 @@ test "q quits, and the terminal is put back" {
   expect Stdout.out.contains("First Light")
 }
 
+test "the player's table is printed at the end, even after Ctrl-C" {
+  run_as_written()
+  Stdin.after(1s, "ll--jjj59\r")
+  Stdin.after(2s, each("q", "\x03"))
+  _ = main()
+  expect Stdout.out.ends_with("""
+    Mission 1, First Light: 610 kg left (par 800)
+      50s 10° 90% | 60s 40° 80% | 120s 90° 0% | 50s 90° 59%
+
+    """)
+}
+
 test "Ctrl-C isn't a success" {
   run_as_written()
   Stdin.after(1s, "\x03")
