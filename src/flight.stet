@@ -70,6 +70,11 @@ pub fn fly(rocket: Rocket, rows: [Row]) -> Flight {
     identical(result.legs[at], fly_row(rocket, result.before(at), rows[at]))
   }
 
+  // Overstress in any row shows at the end.
+  claim every leg in result.legs {
+    if leg.peak_stress > 40_000 { result.end().phase is :broke_up }
+  }
+
   var flight = Flight { rocket, legs: [] }
   for row in rows { flight.legs.push(fly_row(rocket, flight.end(), row)) }
   flight

@@ -94,3 +94,15 @@ pub fn Mission.score(self, fleet: Fleet) -> Size? {
   if ends.any(end => @verdict(end) is not :in_orbit) { return none }
   min(ends[0].fuel(), min(ends[1].fuel(), ends[2].fuel()))
 }
+
+// A table never scores if it overstresses a rocket or leaves one to come back into the air, and it
+// never scores more fuel than some rocket has.
+pub proof fn no_score_for_a_failed_launch(mission: Mission, rows: [Row], rocket: Rocket) {
+  claim if fly_all(rows) returns fleet {
+    if mission.score(fleet) is some(fuel) {
+      fleet.of(rocket).end().motion.orbit().lowest >= 70_000
+        and fuel * 1000 <= fleet.of(rocket).end().fuel_grams
+        and every leg in fleet.of(rocket).legs { leg.peak_stress <= 40_000 }
+    }
+  }
+}
