@@ -1,6 +1,6 @@
 // Types into the built program, PROGRAM, on a terminal of its own, and checks what it draws.
 //
-// Keep this to starting, a key or two and quitting. Test whole screens with a ui.Session.
+// It wins the first mission, and then flies the longest table that the game allows.
 import exec
 import net
 import settings
@@ -25,14 +25,19 @@ fn main() {
     input_permit: exec.any_input(),
   }
 
-  // To pass arguments, write "{program} ARG" in place of `program`.
   :started(child) = exec.start(program, options) else panic("it didn't start")
   terminal = Exec.stream(child, :input) else panic("it has no terminal")
   var screen = tui.Pane.new(80, 24, 0)
   wait_for(terminal, edit screen, "breaks up")
   terminal.add("ll--jjj59\r".bytes)
   wait_for(terminal, edit screen, "best 610 kg")
-  terminal.add("q".bytes)
+
+  // A first row of 999 s straight up escapes, so all seven rows are flown to their ends.
+  terminal.add(("xxxh0\rhaaaaaa" + "999\rk".repeat(7)).bytes)
+  wait_for(terminal, edit screen, "7  99:54 999s")
+  terminal.add(" ".bytes)
+  wait_for(terminal, edit screen, "Row 2:")
+  terminal.add("qq".bytes)
 
   // Read to the end, since it can't end while the terminal's buffer is full.
   while tasks.limit_waits(10s, () => terminal.next()) is not none {}
