@@ -14,3 +14,22 @@
    them. My best score never goes down.
 6. My table never has more rows than the mission allows.
 7. Every mission can be won, and each allows a narrower orbit and fewer rows than the one before.
+
+## Other rules
+- The planet has a radius of 700 km and doesn't spin. Its air ends at 70 km, and a lowest point of
+  exactly 70 km clears it.
+- A row lasts 1 to 999 s, with a tilt of 0 to 180° from the local vertical and a throttle of 0 to
+  100%. A nudge stops at those limits, and a typed number beyond them is refused.
+- A flight is judged as the table ends, when the engine stops for good.
+- Air stress is the dynamic pressure, up to tripled when the nose points across the airflow. Over
+  40 kPa, the rocket breaks up.
+- A rocket stays on the pad, burning fuel, until its engine can lift it.
+- Running out of fuel isn't a failure. If all three still reach orbit, the table wins with 0 kg.
+- A winning table scores as soon as it's on the screen. Watching the launch is optional.
+- Orbits and stresses are shown rounded toward failing, so a figure that looks acceptable is.
+- Adding a row splits the selected one's time in two, so the flights stay as they were. A row of 1 s
+  is repeated instead.
+- A typed number is also entered by going on to another cell, command or the launch.
+- Each mission has its own table and undo history. A run of nudges to one cell is undone at once.
+- Going on to a mission that has no edits brings the current table along, cut to the rows allowed.
+- On the help page and during a launch, `q` goes back to the table instead of quitting.
