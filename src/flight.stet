@@ -67,8 +67,11 @@ pub fn fly(rocket: Rocket, rows: [Row]) -> Flight {
   // Each row is obeyed in turn, from where the one before left off.
   claim result.rocket == rocket and result.legs.size == rows.size
   claim every at in 0..rows.size {
-    identical(result.legs[at], fly_row(rocket, result.before(at), rows[at]))
+    start = if at == 0 { rocket.on_pad() } else { result.legs[at - 1].end }
+    identical(result.legs[at], fly_row(rocket, start, rows[at]))
   }
+
+  claim if result.legs.last() is some(leg) { identical(result.end(), leg.end) }
 
   // Overstress in any row shows at the end.
   claim every leg in result.legs {
