@@ -39,7 +39,11 @@ pub fn Flight.before(self, row: Size) -> State {
 }
 
 // Returns the state as the table ends, which is when the engine stops for good.
-pub fn Flight.end(self) -> State { @before(@legs.size) }
+pub fn Flight.end(self) -> State {
+  claim if @legs.last() is some(leg) { identical(result, leg.end) }
+
+  @before(@legs.size)
+}
 
 // Returns the state after each second of the table, for as long as the rocket lasts.
 pub fn Flight.track(self) -> List<State> { @legs.flat_map(leg => leg.track) }
@@ -70,8 +74,6 @@ pub fn fly(rocket: Rocket, rows: [Row]) -> Flight {
     start = if at == 0 { rocket.on_pad() } else { result.legs[at - 1].end }
     identical(result.legs[at], fly_row(rocket, start, rows[at]))
   }
-
-  claim if result.legs.last() is some(leg) { identical(result.end(), leg.end) }
 
   // Overstress in any row shows at the end.
   claim every leg in result.legs {
