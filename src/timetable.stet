@@ -46,6 +46,7 @@ pub type RowLimit = Size where it >= 1
 
 pub type Timetable { pub readonly rows: List<Row>, pub readonly max_rows: RowLimit }
   claim 1 <= @rows.size <= @max_rows
+  claim every method { @max_rows == old @max_rows }
 
 // Keeps as many of the first rows as fit.
 pub fn Timetable.new(rows: [Row], max_rows: RowLimit) -> Timetable {
@@ -63,9 +64,22 @@ pub fn Timetable.set(edit self, at: Size, field: Field, value: Int) {
 
   claim succeeds == (field.low <= value <= field.high)
   claim if succeeds { @rows[at].get(field) == value } else { @rows == old @rows }
+
+  // No other cell changes, in this row or any other.
   claim @rows[..at] == (old @rows)[..at] and @rows[at + 1..] == (old @rows)[at + 1..]
+  claim every other: Field {
+    if other != field { @rows[at].get(other) == (old @rows)[at].get(other) }
+  }
 
   @rows[at] = @rows[at].changed(field, value) else fail Refusal.out_of_range(field)
+}
+
+// Two halves have the whole row's settings and share its time evenly, with at least a second each.
+pub spec fn are_halves(first: Row, second: Row, whole: Row) -> Bool {
+  first.tilt == second.tilt == whole.tilt
+    and first.throttle == second.throttle == whole.throttle
+    and first.seconds + second.seconds == max(whole.seconds, 2)
+    and 0 <= first.seconds - second.seconds <= 1
 }
 
 // Adds a row below this one by cutting its time in two, so the flights stay as they were until the
@@ -76,6 +90,15 @@ pub fn Timetable.split(edit self, at: Size) {
   claim succeeds == (old @rows.size < @max_rows)
   claim if succeeds { @rows.size == old @rows.size + 1 } else { @rows == old @rows }
   claim @rows[..at] == (old @rows)[..at]
+  claim if succeeds {
+    are_halves(@rows[at], @rows[at + 1], (old @rows)[at])
+      and @rows[at + 2..] == (old @rows)[at + 1..]
+  }
+
+  // The table lasts as long as it did, unless a row was too short to cut.
+  claim if (old @rows)[at].seconds > 1 {
+    @rows.sum(row => row.seconds) == (old @rows).sum(row => row.seconds)
+  }
 
   if @rows.size == @max_rows { fail Refusal.full }
   row = @rows[at]
