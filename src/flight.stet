@@ -1,6 +1,6 @@
 // Flies one rocket through a table. A flight depends on nothing but the rocket and the rows.
 import ./rocket { Rocket, State, nose_direction, ticks_per_second }
-import ./timetable { Row }
+import ./timetable { Row, Seconds, Throttle, Tilt }
 
 // What happened during one row.
 pub data Leg {
@@ -10,7 +10,35 @@ pub data Leg {
   track: List<State>,
 }
 
+// What it means to obey a row: the state after holding its tilt and throttle for this many ticks.
+// It's none if a tick panics.
+pub spec fn held(rocket: Rocket, start: State, row: Row, ticks: Int) -> State? {
+  if ticks <= 0 { return start }
+  one_tick_later(rocket, try held(rocket, start, row, ticks - 1), row.tilt, row.throttle)
+}
+
+// This is only for `held`. It's ordinary code, so that a tick that panics gives none.
+pub fn one_tick_later(rocket: Rocket, state: State, tilt: Tilt, throttle: Throttle) -> State? {
+  if state.phase is :broke_up | :crashed { return state }
+  rocket.tick(state, nose_direction(tilt), throttle)
+}
+
 pub fn fly_row(rocket: Rocket, start: State, row: Row) -> Leg {
+  // Every rocket holds the row's tilt and throttle for the row's whole time, with no steering.
+  claim identical(held(rocket, start, row, row.seconds * 4), some(result.end))
+
+  // The track is that same flight, second by second.
+  claim result.track.size == row.seconds or result.end.is_lost()
+  claim every second, state in result.track {
+    identical(held(rocket, start, row, (second + 1) * 4), some(state))
+  }
+
+  // No tick is more stressful than the row reports.
+  claim every ticks in 1..=row.seconds * 4 {
+    start.is_lost()
+      or held(rocket, start, row, ticks) is some(state) and state.stress <= result.peak_stress
+  }
+
   claim result.end.fuel_grams <= start.fuel_grams
 
   // A rocket that's overstressed is lost, and nothing brings it back.
@@ -20,8 +48,27 @@ pub fn fly_row(rocket: Rocket, start: State, row: Row) -> Leg {
   nose = nose_direction(row.tilt)
   var state = start, peak_stress = 0, track = List<State>()
   for tick in 1..row.seconds * ticks_per_second + 1 {
+    invariant identical(held(rocket, start, row, tick - 1), some(state))
+    invariant state.is_lost() or track.size == (tick - 1) / 4
+    invariant every second, then in track {
+      identical(held(rocket, start, row, (second + 1) * 4), some(then))
+    }
+
+    invariant every ticks in 1..tick {
+      held(rocket, start, row, ticks) is some(then) and then.stress <= peak_stress
+    }
+
+    invariant start.is_lost() or tick == 1 or state.stress <= peak_stress
+
+    prove every later in tick..=row.seconds * 4 {
+      if state.is_lost() { identical(held(rocket, start, row, later), some(state)) }
+    } by {
+      a_lost_rocket_stays_put(rocket, start, row, tick - 1, later)
+    }
+
     if state.is_lost() { break }
     state = rocket.tick(state, nose, row.throttle)
+    proof a_lost_rocket_stays_put(rocket, start, row, tick, (track.size + 1) * 4)
     peak_stress = max(peak_stress, state.stress)
     if tick % ticks_per_second == 0 or state.is_lost() { track.push(state) }
   }
@@ -96,4 +143,32 @@ pub proof fn later_rows_change_nothing_earlier(rocket: Rocket, a: [Row], b: [Row
   }
 
   if shared > 0 { later_rows_change_nothing_earlier(rocket, a, b, shared - 1) }
+}
+
+// Making a row longer or shorter changes none of the seconds that both versions fly.
+pub proof fn time_changes_nothing_earlier(
+  rocket: Rocket,
+  start: State,
+  row: Row,
+  seconds: Seconds,
+) {
+  claim if fly_row(rocket, start, row) returns first {
+    if fly_row(rocket, start, Row { ..row, seconds }) returns second {
+      every at in 0..min(first.track.size, second.track.size) {
+        identical(first.track[at], second.track[at])
+      }
+    }
+  }
+}
+
+proof fn a_lost_rocket_stays_put(rocket: Rocket, start: State, row: Row, ticks: Int, later: Int) {
+  claim if 0 <= ticks <= later
+      and held(rocket, start, row, ticks) is some(state)
+      and state.is_lost() {
+    identical(held(rocket, start, row, later), some(state))
+  }
+
+  if 0 <= ticks < later {
+    a_lost_rocket_stays_put(rocket, start, row, ticks, later - 1)
+  }
 }

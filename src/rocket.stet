@@ -50,7 +50,8 @@ pub fn nose_direction(tilt: Tilt) -> Vector {
 pub fn Rocket.tick(self, state: State, nose: Vector, throttle: Throttle) -> State {
   require not state.is_lost()
 
-  claim result.fuel_grams <= state.fuel_grams
+  // It burns exactly the throttle's share of a quarter second's fuel, while there's any left.
+  claim result.fuel_grams * 400 == max(state.fuel_grams * 400 - @burn_rate * throttle, 0)
   claim (result.phase is :broke_up) == (result.stress > 40_000)
 
   full_burn = @burn_rate / ticks_per_second
