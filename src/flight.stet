@@ -120,6 +120,7 @@ pub fn fly(rocket: Rocket, rows: [Row]) -> Flight {
   claim every at in 0..rows.size {
     start = if at == 0 { rocket.on_pad() } else { result.legs[at - 1].end }
     identical(result.legs[at], fly_row(rocket, start, rows[at]))
+      and identical(held(rocket, start, rows[at], rows[at].seconds * 4), some(result.legs[at].end))
   }
 
   // Overstress in any row shows at the end.
@@ -158,6 +159,63 @@ pub proof fn time_changes_nothing_earlier(
         identical(first.track[at], second.track[at])
       }
     }
+  }
+}
+
+// After a split, each row from the second half on ends exactly where it did before.
+pub proof fn splitting_changes_no_flight(
+  rocket: Rocket,
+  before: [Row],
+  after: [Row],
+  at: Size,
+  later: Size,
+) {
+  require at <= later < before.size, after.size == before.size + 1, before[at].seconds > 1
+  require after[..at] == before[..at], after[at + 2..] == before[at + 1..]
+  require timetable.are_halves(after[at], after[at + 1], before[at])
+
+  claim if fly(rocket, before) returns was {
+    if fly(rocket, after) returns now { identical(now.legs[later + 1].end, was.legs[later].end) }
+  }
+
+  if later > at {
+    splitting_changes_no_flight(rocket, before, after, at, later - 1)
+  } else if fly(rocket, before) returns was {
+    later_rows_change_nothing_earlier(rocket, before, after, at)
+    (first, second) = (after[at], after[at + 1])
+    holding_adds_up(
+      rocket,
+      was.before(at),
+      first,
+      second,
+      before[at],
+      first.seconds * 4,
+      second.seconds * 4,
+    )
+  }
+}
+
+proof fn holding_adds_up(
+  rocket: Rocket,
+  start: State,
+  first: Row,
+  second: Row,
+  whole: Row,
+  ticks: Int,
+  more: Int,
+) {
+  require timetable.are_halves(first, second, whole), ticks >= 0, more >= 0
+  decreases ticks + more
+
+  claim identical(held(rocket, start, first, ticks), held(rocket, start, whole, ticks))
+  claim if held(rocket, start, first, ticks) is some(middle) {
+    identical(held(rocket, middle, second, more), held(rocket, start, whole, ticks + more))
+  }
+
+  if more > 0 {
+    holding_adds_up(rocket, start, first, second, whole, ticks, more - 1)
+  } else if ticks > 0 {
+    holding_adds_up(rocket, start, first, second, whole, ticks - 1, 0)
   }
 }
 
