@@ -22,21 +22,39 @@ pub type Attempt {
   // No table has more rows than the mission allows, even after an undo.
   claim @plan.max_rows == @mission.max_rows
   claim every earlier in @past { earlier.max_rows == @mission.max_rows }
+  claim every method { @mission == old @mission }
   // The best score was earned by the table that's kept with it.
   claim if @best is some(best) {
     best.plan.max_rows == @mission.max_rows and score_of(@mission, best.plan.rows) == best.fuel
   }
+  // A table that wins has scored, even if an undo brought it back.
+  claim has_scored(@mission, @plan.rows, @best)
+  claim every earlier in @past { has_scored(@mission, earlier.rows, @best) }
   // The best score never goes down.
   claim every method {
     if old @best is some(before) { @best is some(after) and after.fuel >= before.fuel }
   }
 
-fn score_of(mission: Mission, rows: [Row]) -> Size? { mission.score(fly_all(rows)) }
+pub fn score_of(mission: Mission, rows: [Row]) -> Size? {
+  // The code and the claims both call this, so a change to it would otherwise go unnoticed.
+  claim result == mission.score(fly_all(rows))
+
+  mission.score(fly_all(rows))
+}
+
+pub spec fn has_scored(mission: Mission, rows: [Row], best: Best?) -> Bool {
+  if score_of(mission, rows) is some(fuel) {
+    best is some(kept) and kept.fuel >= fuel
+  } else {
+    true
+  }
+}
 
 pub fn Attempt.new(mission: Mission) -> Attempt {
   claim result.mission == mission
 
-  Attempt { mission, plan: Timetable(opening_rows, mission.max_rows) }
+  plan = Timetable(opening_rows, mission.max_rows)
+  Attempt { mission, plan, best: score_of(mission, plan.rows).map(fuel => Best { fuel, plan }) }
 }
 
 pub fn Attempt.is_edited(self) -> Bool { not @past.is_empty() }
@@ -51,6 +69,9 @@ pub fn Attempt.set_rows(edit self, rows: [Row]) {
     @best is some(best) and best.fuel >= fuel
   }
 
+  claim @best == old @best or @best?.plan == @plan
+  claim @past == old @past
+
   @plan = Timetable(rows, @mission.max_rows)
   fuel = score_of(@mission, @plan.rows) else return
   if @best is some(best) and best.fuel >= fuel { return }
@@ -58,10 +79,18 @@ pub fn Attempt.set_rows(edit self, rows: [Row]) {
 }
 
 // Makes the current table the one that the next undo returns to.
-pub fn Attempt.checkpoint(edit self) { @past.push(@plan) }
+pub fn Attempt.checkpoint(edit self) {
+  claim self == Attempt { ..old self, past: old @past + [@plan] }
+
+  @past.push(@plan)
+}
 
 // Returns false if there's nothing to undo.
 pub fn Attempt.undo(edit self) -> Bool {
+  claim result == not (old @past).is_empty()
+  claim if result { @past + [@plan] == old @past } else { self == old self }
+  claim @best == old @best
+
   @plan = @past.pop() else return false
   true
 }
