@@ -35,12 +35,29 @@ pub type Game {
   // A run of nudges to one cell is undone all at once.
   is_nudging: Bool = false,
 }
+  // Each attempt is judged by its own mission's limits.
+  claim @attempts.size == 5 and every each: Mission { @attempts[Int(each)].mission == each }
+  // The selected row is in the table.
+  claim @row < @attempts[Int(@mission)].plan.rows.size
+  claim every method { keeps_best_scores(old @attempts, @attempts) }
+
+// No mission's best score is lost or goes down.
+pub spec fn keeps_best_scores(before: [Attempt], after: [Attempt]) -> Bool {
+  after.size == before.size and every at in 0..before.size {
+    if before[at].best is some(was) { after[at].best is some(now) and now.fuel >= was.fuel }
+  }
+}
 
 pub fn Game.new() -> Game { Game { attempts: Mission.all.map(each => Attempt(each)) } }
 
 pub fn Game.attempt(self) -> read Attempt { @attempts[Int(@mission)] }
 
-pub fn Game.rows(self) -> [Row] { @attempt().plan.rows }
+pub fn Game.rows(self) -> [Row] {
+  claim result == @attempts[Int(@mission)].plan.rows
+  claim result.size <= @mission.max_rows
+
+  @attempt().plan.rows
+}
 
 pub fn Game.apply(edit self, action: Action) {
   @notice.clear()
@@ -56,15 +73,13 @@ pub fn Game.apply(edit self, action: Action) {
     :backspace => _ = @typed.pop()
     :enter => {}
     :cancel => @typed.clear()
-    :split => if @change_table((edit plan, at) => plan.split(at)) { @row += 1 }
+    :split => if @change_table((edit plan, at) => plan.split(at)) { @move(1, 0) }
     :delete => _ = @change_table((edit plan, at) => plan.delete(at))
-    :undo => if not @attempts[Int(@mission)].undo() { @notice = "There's nothing to undo." }
+    :undo => @undo()
     :restore_best => @restore_best()
     :next_mission => @go_to_next_mission()
-    :previous_mission => @mission = Mission.all[max(Int(@mission) - 1, 0)]
+    :previous_mission => @go_to(Mission.all[max(Int(@mission) - 1, 0)])
   }
-
-  @row = min(@row, @rows().size - 1)
 }
 
 // The selection stops at the table's edges.
@@ -84,6 +99,12 @@ fn Game.enter_typed(edit self) {
   value = replace(edit @typed, "").to_int() else return
   field = @field
   _ = @change_table((edit plan, at) => plan.set(at, field, value))
+}
+
+fn Game.undo(edit self) {
+  edit current = @attempts[Int(@mission)]
+  if not current.undo() { @notice = "There's nothing to undo." }
+  @row = nearest_row(@row, current)
 }
 
 fn Game.restore_best(edit self) {
@@ -107,8 +128,12 @@ fn Game.change_table(edit self, change: fn(edit Timetable, Size) fails Refusal) 
   if plan == current.plan { return false }
   if not @is_nudging { current.checkpoint() }
   current.set_rows(plan.rows)
+  @row = nearest_row(@row, current)
   true
 }
+
+// When a table gets shorter, the selection moves up with its end.
+fn nearest_row(row: Size, attempt: Attempt) -> Size { min(row, attempt.plan.rows.size - 1) }
 
 fn explain(refusal: Refusal, plan: Timetable) -> Text {
   match refusal {
@@ -122,12 +147,18 @@ fn explain(refusal: Refusal, plan: Timetable) -> Text {
 fn Game.go_to_next_mission(edit self) {
   next = Mission.all.get(Int(@mission) + 1) else return
   rows = copy @rows()
-  @mission = next
-  edit current = @attempts[Int(next)]
-  if current.is_edited() { return }
-
-  current.set_rows(rows)
-  if rows.size > next.max_rows {
-    @notice = "Your table was cut to its first {next.max_rows} rows."
+  edit coming = @attempts[Int(next)]
+  if not coming.is_edited() {
+    coming.set_rows(rows)
+    if rows.size > next.max_rows {
+      @notice = "Your table was cut to its first {next.max_rows} rows."
+    }
   }
+
+  @go_to(next)
+}
+
+fn Game.go_to(edit self, mission: Mission) {
+  @mission = mission
+  @row = nearest_row(@row, @attempts[Int(mission)])
 }
