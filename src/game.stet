@@ -1,6 +1,8 @@
 // The whole game's state, and what each action does to it. This knows nothing about the screen.
 import ./attempt { Attempt }
+import ./flight { fly, later_rows_change_nothing_earlier }
 import ./mission { Mission }
+import ./rocket { Rocket }
 import ./timetable { Field, Refusal, Row, Timetable }
 
 const max_digits = 3
@@ -59,7 +61,59 @@ pub fn Game.rows(self) -> [Row] {
   @attempt().plan.rows
 }
 
+// The table as I see it, with the number that I've typed in its cell if it's in range there.
+pub spec fn rows_as_typed(game: Game) -> [Row] {
+  rows = game.attempts[Int(game.mission)].plan.rows
+  value = game.typed.to_int() else return rows
+  changed = rows[game.row].changed(game.field, value) else return rows
+  rows[..game.row] + [changed] + rows[game.row + 1..]
+}
+
+// It's the same mission, and no other mission's attempt has changed.
+spec fn stays_in_mission(before: Game, after: Game) -> Bool {
+  after.mission == before.mission and every other: Mission {
+    other == before.mission or after.attempts[Int(other)] == before.attempts[Int(other)]
+  }
+}
+
+pub spec fn replaces_table(action: Action) -> Bool {
+  action is :undo | :restore_best | :next_mission | :previous_mission
+}
+
 pub fn Game.apply(edit self, action: Action) {
+  // An edit changes no row above the selected one, and no rocket's flight through those rows.
+  spec was = old @rows()
+  spec above = old @row
+  claim replaces_table(action) or @mission == old @mission and @rows()[..above] == was[..above]
+  claim every rocket: Rocket {
+    if not replaces_table(action) and fly(rocket, was) returns before {
+      if fly(rocket, @rows()) returns after {
+        every at in 0..above { identical(after.legs[at], before.legs[at]) }
+      }
+    }
+  } by {
+    later_rows_change_nothing_earlier(rocket, was, @rows(), above)
+  }
+
+  // Typing changes no table, and any other action enters the number first.
+  claim if action is :digit(_) | :backspace | :cancel {
+    @attempts == old @attempts
+  } else {
+    @typed.is_empty()
+  }
+
+  claim if action is :enter | :move(_, _) { @rows() == rows_as_typed(old self) }
+
+  claim if action is :restore_best and @attempt().best is some(best) { @rows() == best.plan.rows }
+
+  // My work on other missions is left alone. Only one with no edits takes the table along.
+  claim every other: Mission {
+    kept = (old @attempts)[Int(other)]
+    other == old @mission
+      or @attempts[Int(other)] == kept
+      or action is :next_mission and other == @mission and not kept.is_edited()
+  }
+
   @notice.clear()
   if action is not :nudge(_) { @is_nudging = false }
 
@@ -73,8 +127,8 @@ pub fn Game.apply(edit self, action: Action) {
     :backspace => _ = @typed.pop()
     :enter => {}
     :cancel => @typed.clear()
-    :split => if @change_table((edit plan, at) => plan.split(at)) { @move(1, 0) }
-    :delete => _ = @change_table((edit plan, at) => plan.delete(at))
+    :split => @split()
+    :delete => @delete()
     :undo => @undo()
     :restore_best => @restore_best()
     :next_mission => @go_to_next_mission()
@@ -90,24 +144,64 @@ fn Game.move(edit self, rows: Int, fields: Int) {
 
 // A nudge stops at the end of the field's range.
 fn Game.nudge(edit self, amount: Int) {
+  claim stays_in_mission(old self, self) and @typed == old @typed
+  spec was = (old @rows())[old @row]
+  claim was.changed(
+    old @field,
+    (was.get(old @field) + amount).clamp((old @field).low, (old @field).high),
+  ) is some(now) and @rows() == (old @rows())[..old @row] + [now] + (old @rows())[old @row + 1..]
+
   field = @field
   value = (@rows()[@row].get(field) + amount).clamp(field.low, field.high)
   if @change_table((edit plan, at) => plan.set(at, field, value)) { @is_nudging = true }
 }
 
 fn Game.enter_typed(edit self) {
+  claim stays_in_mission(old self, self) and @row == old @row and @field == old @field
+  claim @typed.is_empty() and @rows() == rows_as_typed(old self)
+
   value = replace(edit @typed, "").to_int() else return
   field = @field
   _ = @change_table((edit plan, at) => plan.set(at, field, value))
 }
 
+// The second half is selected.
+fn Game.split(edit self) {
+  spec was = old @rows()
+  spec at = old @row
+  claim stays_in_mission(old self, self) and @typed == old @typed
+  claim if was.size == @mission.max_rows {
+    @rows() == was
+  } else {
+    @rows().size == was.size + 1
+      and @rows()[..at] == was[..at]
+      and @rows()[at + 2..] == was[at + 1..]
+      and timetable.are_halves(@rows()[at], @rows()[at + 1], was[at])
+  }
+
+  if @change_table((edit plan, row) => plan.split(row)) { @move(1, 0) }
+}
+
+fn Game.delete(edit self) {
+  spec was = old @rows()
+  claim stays_in_mission(old self, self) and @typed == old @typed
+  claim @rows() == if was.size == 1 { was } else { was[..old @row] + was[old @row + 1..] }
+
+  _ = @change_table((edit plan, at) => plan.delete(at))
+}
+
 fn Game.undo(edit self) {
+  claim stays_in_mission(old self, self) and @typed == old @typed
+
   edit current = @attempts[Int(@mission)]
   if not current.undo() { @notice = "There's nothing to undo." }
   @row = nearest_row(@row, current)
 }
 
 fn Game.restore_best(edit self) {
+  claim stays_in_mission(old self, self) and @typed == old @typed
+  claim if @attempt().best is some(best) { @rows() == best.plan.rows }
+
   best = @attempt().best else {
     @notice = "No table has won this mission yet."
     return
