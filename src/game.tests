@@ -1,4 +1,4 @@
-import ./helpers { row }
+import ./helpers { row, solution }
 import ./mission { fly_all }
 
 const down = Action.move(1, 0)
@@ -77,15 +77,40 @@ test "there's nothing before the first mission or after the last" {
   expect after(List.filled(9, Action.next_mission)).mission is :the_eye
 }
 
-test "no edit changes a flight above the selected row" (actions: [Action; 12]) {
-  var game = Game()
-  for action in actions {
-    before = copy game
-    game.apply(action)
-    expect game.row < game.rows().size <= game.mission.max_rows
-    if action is :undo | :restore_best | :next_mission | :previous_mission { continue }
+// Returns a game at this mission, whose table is these rows.
+fn playing(mission: Mission, rows: [Row]) -> Game {
+  var attempts = Game().attempts
+  attempts[Int(mission)].set_rows(rows)
+  Game { attempts, mission }
+}
 
-    (was, now) = (fly_all(before.rows()), fly_all(game.rows()))
-    expect now.light.legs[..before.row] == was.light.legs[..before.row]
+fn expect_nothing_earlier_changes(edit game: Game, action: Action) {
+  before = copy game
+  game.apply(action)
+  expect game.row < game.rows().size <= game.mission.max_rows
+  if action is :undo | :restore_best | :next_mission | :previous_mission { return }
+
+  (was, now) = (fly_all(before.rows()), fly_all(game.rows()))
+  for rocket in Rocket.all {
+    expect now.of(rocket).legs[..before.row] == was.of(rocket).legs[..before.row]
   }
+}
+
+// In a winning table, all three rockets are still flying in every row.
+test "no edit changes a flight above the selected row" (mission: Mission, actions: [Action; 12]) {
+  var game = each(Game(), playing(mission, solution(mission)))
+  for action in actions { expect_nothing_earlier_changes(edit game, action) }
+}
+
+test "in every row of a winning table, an edit changes all three flights from there on only" {
+  (at, field) = (each(0..5), each(0..3))
+  var game = playing(:first_light, solution(:storm_watch))
+  game.apply(:move(i8(at), i8(field)))
+  was = fly_all(game.rows())
+  for action in each<List<Action>>([:nudge(1)], [:digit(7), :enter], [:split], [:delete]) {
+    expect_nothing_earlier_changes(edit game, action)
+  }
+
+  now = fly_all(game.rows())
+  expect Rocket.all.all(rocket => now.of(rocket).legs[at..] != was.of(rocket).legs[at..])
 }
