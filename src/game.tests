@@ -1,3 +1,4 @@
+import random
 import ./helpers { row, solution }
 import ./mission { fly_all }
 
@@ -113,4 +114,138 @@ test "in every row of a winning table, an edit changes all three flights from th
 
   now = fly_all(game.rows())
   expect Rocket.all.all(rocket => now.of(rocket).legs[at..] != was.of(rocket).legs[at..])
+}
+
+// A plain model of the rules in NOTES.md. It shares only the scoring with the game.
+type Cells = List<List<Int>>
+
+data Work { cells: Cells, past: List<Cells> = [], best_fuel: Int? = none, best_cells: Cells = [] }
+
+data Model {
+  works: List<Work>,
+  mission: Int = 0,
+  row: Int = 0,
+  column: Int = 0,
+  digits: List<Int> = [],
+  is_in_nudges: Bool = false,
+}
+
+const ranges = [(1, 999), (0, 180), (0, 100)]
+
+fn cells_of(rows: [Row]) -> Cells { rows.map(line => [line.seconds, line.tilt, line.throttle]) }
+
+fn Model.cells(self) -> Cells { @works[@mission].cells }
+
+fn Model.show(edit self, cells: Cells) {
+  edit work = @works[@mission]
+  work.cells = cells
+  rows = cells.map(line => row(line[0], line[1], line[2]))
+  fuel = Mission.all[@mission].score(fly_all(rows)) else return
+  if fuel > (work.best_fuel else -1) { (work.best_fuel, work.best_cells) = (fuel, cells) }
+}
+
+fn Model.edit_to(edit self, cells: Cells) {
+  if cells == @cells() { return }
+  if not @is_in_nudges { @works[@mission].past.push(@cells()) }
+  @show(cells)
+}
+
+fn Model.set_cell(edit self, value: Int) {
+  var cells = @cells()
+  cells[@row][@column] = value
+  @edit_to(cells)
+}
+
+fn Model.apply(edit self, action: Action) {
+  (low, high) = ranges[@column]
+  if action is not :nudge(_) { @is_in_nudges = false }
+  if action is not :digit(_) | :backspace | :cancel and not @digits.is_empty() {
+    var number = 0
+    for digit in replace(edit @digits, []) { number = number * 10 + digit }
+    if low <= number <= high { @set_cell(number) }
+  }
+
+  cells = @cells()
+  (above, line, below) = (cells[..@row], cells[@row], cells[@row + 1..])
+  match action {
+    :move(rows, fields) => (@row, @column) = (max(@row + rows, 0), (@column + fields).clamp(0, 2))
+    :nudge(amount) => {
+      @set_cell((line[@column] + amount).clamp(low, high))
+      if @cells() != cells { @is_in_nudges = true }
+    }
+    :digit(digit) => if @digits.size < 3 { @digits.push(digit) }
+    :backspace => _ = @digits.pop()
+    :enter => {}
+    :cancel => @digits = []
+    :split => if cells.size < 7 - @mission {
+      halves: Cells = [
+        [(line[0] + 1) / 2, line[1], line[2]],
+        [max(line[0] / 2, 1), line[1], line[2]],
+      ]
+      @edit_to(above + halves + below)
+      @row += 1
+    }
+    :delete => if cells.size > 1 { @edit_to(above + below) }
+    :undo => if @works[@mission].past.pop() is some(earlier) { @show(earlier) }
+    :restore_best => if @works[@mission].best_fuel is not none {
+      @edit_to(copy @works[@mission].best_cells)
+    }
+    :next_mission => if @mission < 4 {
+      @mission += 1
+      if @works[@mission].past.is_empty() { @show(cells.first_items(7 - @mission)) }
+    }
+    :previous_mission => @mission = max(@mission - 1, 0)
+  }
+
+  @row = min(@row, @cells().size - 1)
+}
+
+// Small moves and nudges, so that steps often meet in one cell, and tables often go on winning.
+const model_actions: List<Action> = [
+  :move(1, 0),
+  :move(-1, 0),
+  :move(9, 0),
+  :move(0, 1),
+  :move(0, -1),
+  :nudge(1),
+  :nudge(-1),
+  :nudge(10),
+  :digit(0),
+  :digit(1),
+  :digit(9),
+  :backspace,
+  :enter,
+  :cancel,
+  :split,
+  :delete,
+  :undo,
+  :undo,
+  :restore_best,
+  :next_mission,
+  :next_mission,
+  :previous_mission,
+]
+
+test "the game agrees with a plain model, in every mission's table and best score" (seed: u64) {
+  start = each(copy Game().rows(), solution(:storm_watch), solution(:the_eye))
+  var game = playing(:first_light, start), rng = random.new(seed)
+  var model = Model {
+    works: Game().attempts.map(attempt => Work { cells: cells_of(attempt.plan.rows) }),
+  }
+
+  model.show(cells_of(start))
+  for _ in 0..60 {
+    action = model_actions[rng.below(model_actions.size)]
+    game.apply(action)
+    model.apply(action)
+    expect (Int(game.mission), game.row, Int(game.field))
+      == (model.mission, model.row, model.column)
+    expect game.typed == model.digits.map(digit => "{digit}").join("")
+    for at, attempt in game.attempts {
+      expect cells_of(attempt.plan.rows) == model.works[at].cells
+      expect attempt.best?.fuel == model.works[at].best_fuel
+      expect (attempt.best.map(best => cells_of(best.plan.rows)) else [])
+        == model.works[at].best_cells
+    }
+  }
 }
