@@ -4,6 +4,7 @@ import extra/tui { Key, Run }
 import ./advice
 import ./charts
 import ./display { muted, strong }
+import ./flight
 import ./game { Action, Game }
 import ./help
 import ./mission { Fleet, Mission, fly_all }
@@ -65,7 +66,8 @@ pub fn show(edit app: App) {
 fn screen(edit app: App) {
   match edit app.screen {
     :editor => {
-      editor(edit app.game)
+      take_edits(edit app.game)
+      editor(app.game)
       if ui.is_pressed(:char('?')) { app.screen = :help }
       if ui.is_pressed(:char(' ')) {
         app.game.apply(:enter)
@@ -96,7 +98,7 @@ fn launch(edit film: Replay) {
   ui.canvas((edit frame) => film.draw(edit frame))
 }
 
-fn editor(edit game: Game) {
+fn take_edits(edit game: Game) {
   for (key, action) in bindings {
     if ui.is_pressed(key) { game.apply(action) }
   }
@@ -104,6 +106,13 @@ fn editor(edit game: Game) {
   for digit in 0..=9 {
     if ui.is_pressed(:char(Char(u8('0' + digit)))) { game.apply(:digit(digit)) }
   }
+}
+
+fn editor(game: Game) {
+  // Only the table that I see is flown, and only the mission that I'm playing judges it.
+  claim before flight.fly(_, rows) { rows == game.rows() }
+  claim before Mission.verdict(mission, _) { mission == game.mission }
+  claim before Mission.score(mission, _) { mission == game.mission }
 
   // Flying is quick enough to do for every frame, so what's shown can't be out of date.
   fleet = fly_all(game.rows())
