@@ -24,8 +24,13 @@ const star = Ink { layer: :backdrop, style: muted }
 
 // A track has a rocket's state at each second from ignition, until it's lost or the film ends.
 type Film { mission: Mission, rows: List<Row>, fleet: Fleet, tracks: List<List<State>> }
+  claim identical(@fleet, fly_all(@rows))
 
 pub type Replay { film: Frozen<Film>, second: Size = 0 }
+
+pub spec fn Replay.is_of(self, mission: Mission, rows: [Row]) -> Bool {
+  @film.mission == mission and @film.rows == rows
+}
 
 pub fn Replay.new(mission: Mission, rows: [Row]) -> Replay {
   fleet = fly_all(rows)
@@ -60,6 +65,8 @@ fn Replay.now(self, rocket: Rocket) -> State {
 }
 
 pub fn Replay.draw(self, edit frame: Frame) {
+  claim before Mission.verdict(mission, _) { mission == @film.mission }
+
   lines = frame.rows - caption_height
   if lines < 1 { return }
 

@@ -5,7 +5,7 @@ import ./advice
 import ./charts
 import ./display { muted, strong }
 import ./flight
-import ./game { Action, Game }
+import ./game { Action, Game, keeps_best_scores }
 import ./help
 import ./mission { Fleet, Mission, fly_all }
 import ./replay { Replay }
@@ -44,12 +44,19 @@ const bindings: List<(Key, Action)> = [
 type Screen = editor | help | launch(Replay)
 
 pub type App { pub readonly game: Game, screen: Screen = :editor }
+  // A launch flies the table that I see, with nothing left half typed, under my mission's limits.
+  claim if @screen is :launch(film) {
+    @game.typed.is_empty() and film.is_of(@game.mission, @game.rows())
+  }
 
 pub fn App.new() -> App { App { game: Game() } }
 
 // This runs again after every key or timer, so change the state only inside a handler, such as
 // `if ui.is_pressed(…)` or `if ui.every(…)`.
 pub fn show(edit app: App) {
+  // No key lowers a best score.
+  claim keeps_best_scores(old app.game.attempts, app.game.attempts)
+
   ui.with_size((columns, lines) => {
     if columns < sheet.width or lines < min_lines {
       ui.text(
