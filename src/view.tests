@@ -1,5 +1,7 @@
 // A Session runs the view with no terminal.
-import extra/tui { Frame }
+import extra/tui { Frame, Style }
+import ./helpers { row, solution }
+import ./timetable { Row }
 
 const down = "\x1b[B"
 const right = "\x1b[C"
@@ -124,4 +126,93 @@ test "the help fits the smallest terminal, and leads back to the table" {
   expect screen.contains("next or previous mission") and screen.contains("back to the table")
   expect not screen.contains("…")
   expect screen_after("?x ") == screen_after("")
+}
+
+// Returns the keys that go to this mission and type in this table, all but the last Enter.
+fn keys_for(mission: Mission, rows: [Row]) -> Text {
+  "n".repeat(Int(mission))
+    + "xxxxxx"
+    + "a".repeat(rows.size - 1)
+    + "kkkkkk"
+    + rows.map(line => "hh{line.seconds}l{line.tilt}l{line.throttle}").join("j")
+}
+
+// Returns a table that would win this mission and those before it, but none after.
+fn table_that_wins_up_to(mission: Mission) -> List<Row> {
+  match mission {
+    :first_light => [row(74, 12, 91), row(56, 71, 81), row(290, 130, 5)]
+    :cloud_atlas => [row(74, 12, 91), row(56, 71, 81), row(290, 125, 5)]
+    :storm_watch => [row(74, 12, 91), row(56, 66, 81), row(290, 120, 5)]
+    :jet_stream => [row(74, 12, 91), row(56, 68, 81), row(280, 120, 5)]
+    :the_eye => solution(:the_eye)
+  }
+}
+
+// Returns what a line has from one column up to another, without the spaces around it.
+fn columns(line: Str, from: Size, to: Size) -> Text {
+  "{line.pad_end(to).char_list()[from..to].map(c => "{c}").join("").trim()}"
+}
+
+fn runs_in(frame: Frame) -> List<Run> { frame.runs().flat_map(line => line) }
+
+fn style_of(frame: Frame, text: Str) -> Style? {
+  runs_in(frame).first_where(run => run.text.contains(text))?.style
+}
+
+// Returns the screen at the end of the launch that these keys start.
+fn last_frame_of_launch(keys: Str) -> Frame {
+  var app = App(), session = ui.Session.new((80, 24))
+  session.send_keys(keys)
+  _ = render(edit session, edit app)
+  if edit app.screen is :launch(film) {
+    while not film.is_over() { film.advance() }
+  }
+
+  frame = render(edit session, edit app)
+  expect frame.text().contains("The table has ended")
+  frame
+}
+
+test "the verdicts, colors, advice and launch all go by the mission being played" {
+  (mission, hardest) = (each(Mission.all), each(Mission.all))
+  wins = Int(mission) <= Int(hardest)
+  keys = keys_for(mission, table_that_wins_up_to(hardest))
+  frame = frame_after(keys + "\r")
+  expect (frame.text().count("✓ in orbit") == 3) == wins
+  expect style_of(frame, "All in orbit") == if wins { some(display.good) } else { none }
+  expect frame.text().contains("best ") or not wins
+
+  // A lowest or highest point is red for just the rockets that miss.
+  orbits = frame.runs().first_where(line => line.any(run => run.text.contains("lowest")))
+    else panic("the table has a line of orbits")
+  expect orbits.count(run => run.style == display.bad) == 3 - frame.text().count("✓ in orbit")
+
+  film = last_frame_of_launch(keys + " ").text()
+  expect film.count("✓ in orbit") == frame.text().count("✓ in orbit")
+}
+
+test "each mission's heading, table and chart give its own limits" {
+  (number, title, floor, ceiling, max_rows, par) = each(
+    (1, "First Light", 70, 600, 7, 800),
+    (2, "Cloud Atlas", 120, 500, 6, 750),
+    (3, "Storm Watch", 140, 450, 5, 650),
+    (4, "Jet Stream", 160, 420, 4, 500),
+    (5, "Eye of the Storm", 170, 400, 3, 300),
+  )
+  keys = "n".repeat(number - 1) + "aaaaaaa"
+  lines = screen_after(keys).lines().map(line => "{line}")
+  expect lines[0].starts_with("Mission {number} of 5: {title} ")
+    and lines[0].ends_with(" par {par} kg")
+  expect lines[1].contains("between {floor} and {ceiling} km")
+  expect lines.any(line => line.starts_with("{max_rows} of {max_rows} rows"))
+
+  // The coast's chart has its heights in these columns.
+  heights = lines[2..9].filter_map(line => columns(line, 48, 52).to_int())
+  expect heights == [ceiling, floor]
+}
+
+test "the best score in the heading is the mission's own" {
+  keys = winning_keys + "n"
+  expect not screen_after(keys).contains("best ")
+    and screen_after(keys + "p").contains("best 610 kg")
 }
