@@ -1,3 +1,4 @@
+import ./flight
 import ./helpers { row, solution }
 
 fn text_of(replay: Replay) -> Text {
@@ -23,6 +24,25 @@ test "the film shows the table's own figures as a row ends" {
   text = text_of(replay)
   expect text.contains("T+0:50  Row 2: tilt 40°, throttle 80%") and not text.contains("✗")
   expect text.contains("Normal           9.1 km    422 m/s")
+}
+
+test "the film shows each rocket's own flight, as every row ends" {
+  rows = [row(50, 10, 90), row(60, 40, 80), row(110, 90, 0), row(50, 90, 60)]
+  var replay = Replay(:first_light, rows)
+  for at, instruction in rows {
+    expect text_of(replay)
+      .contains("Row {at + 1}: tilt {instruction.tilt}°, throttle {instruction.throttle}%")
+    for _ in 0..instruction.seconds { replay.advance() }
+    text = text_of(replay)
+    for rocket in Rocket.all {
+      end = flight.fly(rocket, rows).legs[at].end
+      line =
+        text.lines().first_where(each => each.starts_with(rocket.title)) else panic("it has a line")
+      expect replay.now(rocket) == end
+      expect line.contains(" {end.motion.speed().to_fixed(0)} m/s ")
+        and line.contains(" {end.fuel()} kg")
+    }
+  }
 }
 
 test "a win ends with three rockets apart in orbit" {

@@ -1,6 +1,7 @@
 // A Session runs the view with no terminal.
 import extra/tui { Frame, Style }
 import ./helpers { row, solution }
+import ./rocket { Rocket }
 import ./timetable { Row }
 
 const down = "\x1b[B"
@@ -215,4 +216,60 @@ test "the best score in the heading is the mission's own" {
   keys = winning_keys + "n"
   expect not screen_after(keys).contains("best ")
     and screen_after(keys + "p").contains("best 610 kg")
+}
+
+fn figure(line: Str, from: Size, to: Size) -> F64 {
+  columns(line, from, to).to_float() else panic("there's no figure at {from} in {line}")
+}
+
+// Says whether a figure in thousands is at or just past this amount, in one direction.
+fn is_rounded(shown: F64, amount: Int, direction: Int) -> Bool {
+  0
+    <= ((shown * 1000.0).round().to_int_clamped() - amount) * direction
+    < if shown.abs() < 1000.0 { 100 } else { 1000 }
+}
+
+// This reads the table off the screen, and flies it by itself.
+test "every figure on the screen is from the table beside it" (mission: Mission, presses: [u8; 8]) {
+  keys =
+    presses.map(press => ["j", "k", "h", "l", "+", "-", "]", "[", "a", "x", "u", "b"][press % 12])
+  screen = screen_after(keys_for(mission, solution(mission)) + "\r" + keys.join(""))
+  lines = screen.cut_text("thr.").1?.lines() else panic("the table has a heading")
+  count = lines.count(line => line.contains("%│"))
+  rows = lines[1..=count].map(line => {
+    cells = [9, 14, 19].map(at => figure(line, at, at + 3).to_int_clamped())
+    row(cells[0], cells[1], cells[2])
+  })
+
+  for rocket in Rocket.all {
+    (left, flown) = (23 + 19 * Int(rocket), flight.fly(rocket, rows))
+    for at, leg in flown.legs {
+      line = lines[1 + at]
+      if flown.before(at).is_lost() {
+        expect columns(line, left + 1, left + 19) == ""
+        continue
+      }
+
+      expect is_rounded(
+        figure(line, left + 1, left + 7),
+        leg.end.motion.height.to_int_clamped(low: 0),
+        -1,
+      )
+      expect figure(line, left + 8, left + 13).is_near(leg.end.motion.speed(), 0.5)
+      expect is_rounded(figure(line, left + 13, left + 19), leg.peak_stress, 1)
+    }
+
+    end = flown.end()
+    if end.phase is :flying {
+      orbit = end.motion.orbit()
+      expect is_rounded(figure(lines[count + 2], left + 1, left + 8), orbit.lowest, -1)
+      if orbit.highest is some(top) and top <= 999_999_000 {
+        expect is_rounded(figure(lines[count + 2], left + 8, left + 19), top, 1)
+      }
+
+      expect columns(lines[count + 3], left + 1, left + 19) == "{end.fuel_grams / 1000} kg"
+    }
+
+    expect columns(lines[count + 4], left + 4, left + 19) == mission.verdict(end).title
+  }
 }
