@@ -273,3 +273,66 @@ test "every figure on the screen is from the table beside it" (mission: Mission,
     expect columns(lines[count + 4], left + 4, left + 19) == mission.verdict(end).title
   }
 }
+
+fn game_after(keys: Str) -> Game {
+  var app = App(), session = ui.Session.new((80, 24))
+  session.send_keys(keys, uses_alt: false)
+  session.advance(1s)
+  _ = render(edit session, edit app)
+  app.game
+}
+
+// These are the keys in README.md.
+const documented_keys: List<(Text, Action)> = [
+  ("\x1b[A", :move(-1, 0)),
+  ("k", :move(-1, 0)),
+  (down, :move(1, 0)),
+  ("j", :move(1, 0)),
+  ("\x1b[D", :move(0, -1)),
+  ("h", :move(0, -1)),
+  (right, :move(0, 1)),
+  ("l", :move(0, 1)),
+  ("+", :nudge(1)),
+  ("=", :nudge(1)),
+  ("-", :nudge(-1)),
+  ("]", :nudge(10)),
+  ("\x1b[5~", :nudge(10)),
+  ("[", :nudge(-10)),
+  ("\x1b[6~", :nudge(-10)),
+  ("\x7f", :backspace),
+  ("\r", :enter),
+  ("\x1b", :cancel),
+  ("a", :split),
+  ("x", :delete),
+  ("u", :undo),
+  ("b", :restore_best),
+  ("n", :next_mission),
+  ("p", :previous_mission),
+]
+
+test "every key does its own action" {
+  (key, action) =
+    each(documented_keys + List.filled_by(10, digit => ("{digit}", Action.digit(digit))))
+
+  // In a mission that's won and then spoiled, with a number half typed in a middle cell, no two
+  // actions do the same.
+  start = keys_for(:cloud_atlas, solution(:the_eye)) + "\r]kh42"
+  var expected = game_after(start)
+  expected.apply(action)
+  expect game_after(start + key) == expected and expected != game_after(start)
+}
+
+test "b brings back the best table, and its score stays through a visit to another mission" {
+  expect screen_after(winning_keys + "x" + each("", "np", "p") + "bj") == screen_after(winning_keys)
+}
+
+test "Space enters the number that's being typed, and the launch flies it" {
+  expect screen_after("ll77 ").contains("Row 1: tilt 10°, throttle 77%")
+  expect last_frame_of_launch("ll--jjj59 ").text().count("✓ in orbit") == 3
+  expect screen_after("ll--jjj59  ") == screen_after(winning_keys)
+}
+
+test "a number that's refused at launch isn't flown, and is explained afterward" {
+  expect screen_after("ll101 ").contains("Row 1: tilt 10°, throttle 92%")
+  expect screen_after("ll101  ") == screen_after("ll101\r")
+}
