@@ -29,7 +29,9 @@
 - Orbits and stresses are shown rounded toward failing, so a figure that looks acceptable is.
 - Adding a row splits the selected one's time in two, so the flights stay as they were. A row of 1 s
   is repeated instead.
-- A typed number is also entered by going on to another cell, command or the launch.
+- A typed number is also entered by going on to another cell, command or the launch. Help and `q`
+  are commands too, but Ctrl-C isn't. If the number is refused, the command or launch goes ahead
+  without it.
 - Each mission has its own table and undo history. A run of nudges to one cell is undone at once.
 - Going on to a mission that has no edits brings the current table along, cut to the rows allowed.
 - On the help page and during a launch, `q` goes back to the table instead of quitting.

@@ -31,6 +31,12 @@ test "the player's table is printed at the end, even after Ctrl-C" {
     """)
 }
 
+test "a winning number that's typed just before q is scored and printed" {
+  run_as_written()
+  Stdin.after(1s, "ll--jjj59q")
+  expect main() == 0 and Stdout.out.contains("Mission 1, First Light: 610 kg left")
+}
+
 test "Ctrl-C isn't a success" {
   run_as_written()
   Stdin.after(1s, "\x03")

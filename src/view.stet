@@ -62,12 +62,11 @@ pub fn show(edit app: App) {
       ui.text(
         "The game needs a terminal of at least {sheet.width} by {min_lines}. Press q to quit."
       )
+      if ui.is_pressed(:char('q')) { ui.quit() }
     } else {
       screen(edit app)
     }
   })
-
-  if ui.is_pressed(:char('q')) { ui.quit() }
 }
 
 fn screen(edit app: App) {
@@ -75,11 +74,7 @@ fn screen(edit app: App) {
     :editor => {
       take_edits(edit app.game)
       editor(app.game)
-      if ui.is_pressed(:char('?')) { app.screen = :help }
-      if ui.is_pressed(:char(' ')) {
-        app.game.apply(:enter)
-        app.screen = :launch(Replay(app.game.mission, app.game.rows()))
-      }
+      offer_ways_out(edit app)
     }
     :help => {
       help.show()
@@ -89,6 +84,22 @@ fn screen(edit app: App) {
       launch(edit film)
       offer_way_back(edit app)
     }
+  }
+}
+
+// Leaving the table enters the number that was typed, as any other command does.
+fn offer_ways_out(edit app: App) {
+  require app.screen is :editor
+
+  if ui.is_pressed(:char('?')) {
+    app.game.apply(:enter)
+    app.screen = :help
+  } else if ui.is_pressed(:char(' ')) {
+    app.game.apply(:enter)
+    app.screen = :launch(Replay(app.game.mission, app.game.rows()))
+  } else if ui.is_pressed(:char('q')) {
+    app.game.apply(:enter)
+    ui.quit()
   }
 }
 

@@ -336,3 +336,7 @@ test "a number that's refused at launch isn't flown, and is explained afterward"
   expect screen_after("ll101 ").contains("Row 1: tilt 10°, throttle 92%")
   expect screen_after("ll101  ") == screen_after("ll101\r")
 }
+
+test "asking for help or quitting enters the number that's being typed" {
+  expect game_after("ll--jjj59" + each("?", "q")) == game_after(winning_keys)
+}
