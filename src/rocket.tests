@@ -55,3 +55,22 @@ test "a rocket that comes down again crashes" {
   expect after(:normal, in_flight(Motion { height: 100.0 }), 4, 0, 0).phase is :flying
   expect after(:normal, in_flight(Motion { height: 100.0 }), 5, 0, 0).phase is :crashed
 }
+
+test "every rocket is pushed along every tilt, by its own thrust" {
+  rocket = each(Rocket.all)
+  start = in_flight(Motion { height: 1e12 }, fuel_grams: 1_000_000)
+  mass = F64(rocket.empty_mass + 1000)
+  burned = F64(rocket.burn_rate) / 1000.0
+  gain = F64(rocket.thrust) / burned * (mass / (mass - burned)).ln()
+  for tilt in 0..=180 {
+    motion = after(rocket, start, 1, tilt, 100).motion
+    expect motion.up_speed.is_near(gain * F64(tilt).to_radians().cos(), 0.001)
+    expect motion.side_speed.is_near(gain * F64(tilt).to_radians().sin(), 0.001)
+  }
+}
+
+test "air stress is rounded up, so a fraction over the limit is over it" {
+  // These speeds give 39,999.99 and 40,000.02 Pa.
+  expect air_stress(Motion { up_speed: 258.19885 }, nose_direction(0)) == 40_000
+  expect air_stress(Motion { up_speed: 258.19895 }, nose_direction(0)) == 40_001
+}
