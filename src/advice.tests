@@ -43,3 +43,16 @@ test "a win gives the score, and points to the next mission if there is one" {
 test "there's a line that fits for any table" (mission: Mission, ending: [Row; 2]) {
   expect not advice_for(climb[..each(0..=2)] + ending, mission).is_empty()
 }
+
+test "a rocket that ends too low or too high is measured by the mission being played" {
+  low = climb + [row(40, 90, 0)]
+  high: List<Row> = [row(108, 0, 100), row(330, 0, 0)]
+  expect advice_for(low, :the_eye).starts_with("Light ends below 170 km.")
+  expect advice_for(high, :the_eye).starts_with("Light ends above 400 km.")
+  expect not advice_for(each(low, high)).contains(" km.")
+}
+
+test "a score of exactly par makes par" {
+  expect praise(:the_eye, 300).ends_with("That makes par!")
+  expect praise(:the_eye, 299).ends_with("Par is 300.")
+}

@@ -37,6 +37,13 @@ test "a winning number that's typed just before q is scored and printed" {
   expect main() == 0 and Stdout.out.contains("Mission 1, First Light: 610 kg left")
 }
 
+test "Esc cancels a number even if another key follows at once" {
+  run_as_written()
+  Stdin.after(1s, "7\x1b+")
+  Stdin.after(2s, "q")
+  expect main() == 0 and Stdout.out.contains("  51s 10° 92% | ")
+}
+
 test "Ctrl-C isn't a success" {
   run_as_written()
   Stdin.after(1s, "\x03")

@@ -39,6 +39,7 @@ test "the film shows each rocket's own flight, as every row ends" {
       line =
         text.lines().first_where(each => each.starts_with(rocket.title)) else panic("it has a line")
       expect replay.now(rocket) == end
+      expect line.contains(" {display.thousands(end.stress, :up)} kPa ")
       expect line.contains(" {end.motion.speed().to_fixed(0)} m/s ")
         and line.contains(" {end.fuel()} kg")
     }

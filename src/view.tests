@@ -127,6 +127,7 @@ test "the help fits the smallest terminal, and leads back to the table" {
   expect screen.contains("next or previous mission") and screen.contains("back to the table")
   expect not screen.contains("…")
   expect screen_after("?x ") == screen_after("")
+  expect game_after("?" + each("\x1b", "\r", "q") + "x").rows().size == 3
 }
 
 // Returns the keys that go to this mission and type in this table, all but the last Enter.
@@ -181,6 +182,9 @@ test "the verdicts, colors, advice and launch all go by the mission being played
   frame = frame_after(keys + "\r")
   expect (frame.text().count("✓ in orbit") == 3) == wins
   expect style_of(frame, "All in orbit") == if wins { some(display.good) } else { none }
+  expect wins
+    or style_of(frame, advice.advise(mission, fly_all(table_that_wins_up_to(hardest))))
+      == display.plain
   expect frame.text().contains("best ") or not wins
 
   // A lowest or highest point is red for just the rockets that miss.
@@ -339,4 +343,10 @@ test "a number that's refused at launch isn't flown, and is explained afterward"
 
 test "asking for help or quitting enters the number that's being typed" {
   expect game_after("ll--jjj59" + each("?", "q")) == game_after(winning_keys)
+}
+
+test "air stress is yellow near the limit, and red over it" {
+  frame = frame_after("")
+  expect style_of(frame, "34.6") == display.plain and style_of(frame, "39.9") == display.warning
+  expect style_of(frame, "40.2") == display.bad
 }
