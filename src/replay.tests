@@ -63,3 +63,12 @@ test "any table plays to its end within 25 seconds" (rows: [Row; 2]) {
   expect frame_time * play_out(edit replay) <= 25s
   expect text_of(replay).contains("T+")
 }
+
+test "when a table ends in thick air, the rockets climb on unharmed" {
+  var replay = Replay(:first_light, [row(50, 10, 90)])
+  for _ in 0..51 { replay.advance() }
+  expect text_of(replay).contains("T+1:10  The table has ended")
+  for rocket in Rocket.all {
+    expect replay.now(rocket).phase is :flying and replay.now(rocket).motion.height > 13_000.0
+  }
+}
