@@ -25,6 +25,11 @@ pub fn one_tick_later(rocket: Rocket, state: State, tilt: Tilt, throttle: Thrott
   rocket.tick(state, nose_direction(tilt), throttle)
 }
 
+// There's no steering: a rocket flies a row of the table, or drifts as the last row left it.
+pub spec fn is_unsteered(flown: Row, rows: [Row]) -> Bool {
+  rows.has(flown) or flown.throttle == 0 and flown.tilt == rows.last()?.tilt
+}
+
 pub fn fly_row(rocket: Rocket, start: State, row: Row) -> Leg {
   // Every rocket holds the row's tilt and throttle for the row's whole time, with no steering.
   claim identical(held(rocket, start, row, row.seconds * 4), some(result.end))

@@ -3,6 +3,7 @@ import random
 import extra/tui { Frame, Style }
 import ./display { muted, strong }
 import ./dots { Dots, Ink }
+import ./flight
 import ./mission { Fleet, Mission, fly_all }
 import ./planet { Motion }
 import ./rocket { Rocket, State }
@@ -33,6 +34,9 @@ pub spec fn Replay.is_of(self, mission: Mission, rows: [Row]) -> Bool {
 }
 
 pub fn Replay.new(mission: Mission, rows: [Row]) -> Replay {
+  // Nothing but my table steers a rocket, even after it has ended.
+  claim before flight.fly_row(_, _, row) { flight.is_unsteered(row, rows) }
+
   fleet = fly_all(rows)
   tracks = Rocket.all.map(rocket => {
     [rocket.on_pad()] + fleet.of(rocket).track() + fleet.of(rocket).coast()

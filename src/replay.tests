@@ -1,4 +1,3 @@
-import ./flight
 import ./helpers { row, solution }
 
 fn text_of(replay: Replay) -> Text {

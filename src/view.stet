@@ -129,6 +129,7 @@ fn take_edits(edit game: Game) {
 fn editor(game: Game) {
   // Only the table that I see is flown, and only the mission that I'm playing judges it.
   claim before flight.fly(_, rows) { rows == game.rows() }
+  claim before flight.fly_row(_, _, row) { flight.is_unsteered(row, game.rows()) }
   claim before Mission.verdict(mission, _) { mission == game.mission }
   claim before Mission.score(mission, _) { mission == game.mission }
 
