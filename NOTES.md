@@ -20,7 +20,8 @@
   exactly 70 km clears it.
 - A row lasts 1 to 999 s, with a tilt of 0 to 180° from the local vertical and a throttle of 0 to
   100%. A nudge stops at those limits, and a typed number beyond them is refused.
-- A flight is judged as the table ends, when the engine stops for good.
+- A flight is judged as the table ends, when the engine stops for good. The pictures then show the
+  rocket drifting at the last row's tilt.
 - Air stress is the dynamic pressure, up to tripled when the nose points across the airflow. Over
   40 kPa, the rocket breaks up.
 - A rocket stays on the pad, burning fuel, until its engine can lift it.

@@ -6,6 +6,7 @@ import ./timetable { Row, Seconds, Throttle, Tilt }
 
 // What happened during one row.
 pub data Leg {
+  tilt: Tilt,
   end: State,
   peak_stress: Int,
   // The state after each second. It stops early if the rocket is lost.
@@ -80,7 +81,7 @@ pub fn fly_row(rocket: Rocket, start: State, row: Row) -> Leg {
     if tick % ticks_per_second == 0 or state.is_lost() { track.push(state) }
   }
 
-  Leg { end: state, peak_stress, track }
+  Leg { tilt: row.tilt, end: state, peak_stress, track }
 }
 
 pub data Flight { rocket: Rocket, legs: List<Leg> }
@@ -105,12 +106,13 @@ pub fn Flight.track(self) -> List<State> { @legs.flat_map(leg => leg.track) }
 // This is longer than a lap of any orbit that a mission accepts.
 pub const coast_seconds = 3600
 
-// Returns the state after each second that follows the table. It's only for pictures, since a
-// flight is judged as the table ends.
+// Returns the state after each second that follows the table, with the engine off and the last
+// row's tilt. It's only for pictures, since a flight is judged as the table ends.
 pub fn Flight.coast(self) -> List<State> {
   if @end().phase is not :flying { return [] }
 
-  drift = Row { seconds: 600, tilt: 90, throttle: 0 }
+  last = @legs.last() else panic("a rocket that's flying has flown a row")
+  drift = Row { seconds: 600, tilt: last.tilt, throttle: 0 }
   var state = @end(), track = List<State>()
   for _ in 0..coast_seconds / drift.seconds {
     leg = fly_row(@rocket, state, drift)
@@ -124,6 +126,7 @@ pub fn Flight.coast(self) -> List<State> {
 pub fn fly(rocket: Rocket, rows: [Row]) -> Flight {
   // Each row is obeyed in turn, from where the one before left off.
   claim result.rocket == rocket and result.legs.size == rows.size
+  claim every at in 0..rows.size { result.legs[at].tilt == rows[at].tilt }
   claim every at in 0..rows.size {
     start = if at == 0 { rocket.on_pad() } else { result.legs[at - 1].end }
     identical(result.legs[at], fly_row(rocket, start, rows[at]))
