@@ -345,6 +345,16 @@ test "asking for help or quitting enters the number that's being typed" {
   expect game_after("ll--jjj59" + each("?", "q")) == game_after(winning_keys)
 }
 
+test "quitting enters the number even if the terminal has shrunk since it was typed" {
+  var app = App(), session = ui.Session.new((80, 24))
+  session.send_keys("ll--jjj59")
+  _ = render(edit session, edit app)
+  session.resize(each((79, 24), (80, 19)))
+  session.send_keys("q")
+  _ = render(edit session, edit app)
+  expect session.has_quit() and app.game.attempt().best?.fuel == 610
+}
+
 test "air stress is yellow near the limit, and red over it" {
   frame = frame_after("")
   expect style_of(frame, "34.6") == display.plain and style_of(frame, "39.9") == display.warning
