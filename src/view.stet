@@ -57,6 +57,9 @@ pub fn show(edit app: App) {
   // No key lowers a best score.
   claim keeps_best_scores(old app.game.attempts, app.game.attempts)
 
+  // Quitting leaves no number half typed, on any screen.
+  claim if ui.quit called { app.game.typed.is_empty() }
+
   ui.with_size((columns, lines) => {
     if columns < sheet.width or lines < min_lines {
       ui.text(
