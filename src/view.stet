@@ -65,7 +65,7 @@ pub fn show(edit app: App) {
       ui.text(
         "The game needs a terminal of at least {sheet.width} by {min_lines}. Press q to quit."
       )
-      if ui.is_pressed(:char('q')) { ui.quit() }
+      if ui.is_pressed(:char('q')) { quit(edit app) }
     } else {
       screen(edit app)
     }
@@ -101,9 +101,13 @@ fn offer_ways_out(edit app: App) {
     app.game.apply(:enter)
     app.screen = :launch(Replay(app.game.mission, app.game.rows()))
   } else if ui.is_pressed(:char('q')) {
-    app.game.apply(:enter)
-    ui.quit()
+    quit(edit app)
   }
+}
+
+fn quit(edit app: App) {
+  app.game.apply(:enter)
+  ui.quit()
 }
 
 // Here q goes back too, so that leaving a page never ends the game by accident.
