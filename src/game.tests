@@ -40,6 +40,11 @@ test "what's refused is explained, and changes nothing" {
   expect after([:restore_best]).notice == "No table has won this mission yet."
 }
 
+test "a time of 1200 is refused, and isn't taken for 120" {
+  game = after([:digit(1), :digit(2), :digit(0), :digit(0), :enter])
+  expect game.rows()[0].seconds == 50 and game.notice == "Time goes from 1 to 999."
+}
+
 test "a split selects the new row, and deleting the last row selects the one above" {
   expect after([:split]).row == 1
   expect after([:move(3, 0), :delete]).row == 2
