@@ -45,6 +45,22 @@ test "a time of 1200 is refused, and isn't taken for 120" {
   expect game.rows()[0].seconds == 50 and game.notice == "Time goes from 1 to 999."
 }
 
+test "a cell gets the whole number that I type, or I'm told why not" (digits: [Digit; 6]) {
+  field = each(Field.all)
+  var game = after([:move(0, i8(Int(field)))]), number = 0
+  was = game.rows()[0].get(field)
+  for _ in 0..each(0, 1, 4) { game.apply(:digit(0)) }
+  for digit in digits[..each(1..=6)] {
+    game.apply(:digit(digit))
+    number = number * 10 + digit
+  }
+
+  game.apply(:enter)
+  fits = field.low <= number <= field.high
+  expect game.rows()[0].get(field) == if fits { number } else { was }
+  expect game.notice.is_empty() == fits
+}
+
 test "a split selects the new row, and deleting the last row selects the one above" {
   expect after([:split]).row == 1
   expect after([:move(3, 0), :delete]).row == 2
