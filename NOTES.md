@@ -19,7 +19,8 @@
 - The planet has a radius of 700 km and doesn't spin. Its air ends at 70 km, and a lowest point of
   exactly 70 km clears it.
 - A row lasts 1 to 999 s, with a tilt of 0 to 180° from the local vertical and a throttle of 0 to
-  100%. A nudge stops at those limits, and a typed number beyond them is refused.
+  100%. A nudge stops at those limits, and a typed number beyond them is refused. A cell shows
+  only the first four digits that are typed, without leading zeros.
 - A flight is judged as the table ends, when the engine stops for good. The pictures then show the
   rocket drifting at the last row's tilt.
 - Air stress is the dynamic pressure, up to tripled when the nose points across the airflow. Over

@@ -5,7 +5,8 @@ import ./mission { Mission }
 import ./rocket { Rocket }
 import ./timetable { Field, Refusal, Row, Timetable }
 
-const max_digits = 3
+// This is one more than any cell takes, so a number that's cut short here is still refused.
+const max_digits = 4
 
 pub type Digit = Int where 0 <= it <= 9
 
@@ -123,7 +124,10 @@ pub fn Game.apply(edit self, action: Action) {
   match action {
     :move(rows, fields) => @move(rows, fields)
     :nudge(amount) => @nudge(amount)
-    :digit(digit) => if @typed.size < max_digits { @typed.add_int(digit) }
+    :digit(digit) => {
+      if @typed == "0" { @typed.clear() }
+      if @typed.size < max_digits { @typed.add_int(digit) }
+    }
     :backspace => _ = @typed.pop()
     :enter => {}
     :cancel => @typed.clear()

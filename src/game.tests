@@ -28,7 +28,7 @@ test "a typed number goes in at Enter, or on moving away" {
   expect after([:digit(4), :digit(2), each(Action.enter, down)]).rows()[0].seconds == 42
   expect after([:digit(4), :digit(2), :backspace, :enter]).rows()[0].seconds == 4
   expect after([:digit(4), :cancel, :enter]).rows()[0].seconds == 50
-  expect after([:digit(1), :digit(2), :digit(3), :digit(4)]).typed == "123"
+  expect after([:digit(1), :digit(2), :digit(3), :digit(4), :digit(5)]).typed == "1234"
 }
 
 test "what's refused is explained, and changes nothing" {
@@ -194,7 +194,11 @@ fn Model.apply(edit self, action: Action) {
       @set_cell((line[@column] + amount).clamp(low, high))
       if @cells() != cells { @is_in_nudges = true }
     }
-    :digit(digit) => if @digits.size < 3 { @digits.push(digit) }
+    :digit(digit) => if @digits == [0] {
+      @digits = [digit]
+    } else if @digits.size < 4 {
+      @digits.push(digit)
+    }
     :backspace => _ = @digits.pop()
     :enter => {}
     :cancel => @digits = []

@@ -8,6 +8,7 @@ import ./planet
 import ./rocket { Rocket, State, max_stress }
 import ./timetable { Field }
 
+const cell_width = 4
 const settings_width = 23
 const rocket_width = 19
 pub const width = settings_width + 3 * rocket_width
@@ -48,12 +49,12 @@ fn draw_settings(edit frame: Frame, game: Game) {
       (end, unit) = cell_layout(field)
       is_selected = at == game.row and field == game.field
       text = if is_selected and not game.typed.is_empty() {
-        "{game.typed}_"
+        "{game.typed}_".first_bytes(cell_width)
       } else {
         "{row.get(field)}{unit}"
       }
 
-      put_right(edit frame, end, line, text.pad_start(4), Style { reverse: is_selected })
+      put_right(edit frame, end, line, text.pad_start(cell_width), Style { reverse: is_selected })
     }
   }
 

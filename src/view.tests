@@ -50,6 +50,7 @@ test "the selected cell is highlighted, and shows what's being typed" {
   expect ui.highlighted_text(frame_after("{down}{right}")).trim() == "40°"
   expect ui.highlighted_text(frame_after("{down}{right}]+[-=")).trim() == "41°"
   expect ui.highlighted_text(frame_after("123\x7f")).trim() == "12_"
+  expect screen_after("1200").contains("1   0:00 1200  10°")
 }
 
 test "an edit leaves the lines above it as they were" {
