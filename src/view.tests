@@ -361,3 +361,9 @@ test "air stress is yellow near the limit, and red over it" {
   expect style_of(frame, "34.6") == display.plain and style_of(frame, "39.9") == display.warning
   expect style_of(frame, "40.2") == display.bad
 }
+
+test "a stress of over 100 kPa doesn't run into the speed" {
+  // The light rocket dives nose first, and then turns side on.
+  rows = [row(90, 0, 100), row(432, 180, 0), row(5, 90, 0)]
+  expect screen_after(keys_for(:first_light, rows) + "\r").contains(" 120.5")
+}
