@@ -93,8 +93,9 @@ fn draw_leg(edit frame: Frame, left: Int, line: Int, leg: Leg) {
     plain
   }
 
+  // From 100 kPa up, the figure needs the margin on its right.
   stress = thousands(leg.peak_stress, :up)
-  put_right(edit frame, left + 18, line, stress, stress_style)
+  frame.put(left + 14, line, stress.pad_start(4), stress_style)
 }
 
 // A rocket that's climbing or falling slower than this many meters a second is shown as level.
