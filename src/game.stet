@@ -81,6 +81,26 @@ pub spec fn replaces_table(action: Action) -> Bool {
   action is :undo | :restore_best | :next_mission | :previous_mission
 }
 
+// A nudge changes just one cell, and stops at the end of its range.
+pub spec fn is_nudged(was: [Row], now: [Row], at: Size, field: Field, amount: Int) -> Bool {
+  value = (was[at].get(field) + amount).clamp(field.low, field.high)
+  was[at].changed(field, value) is some(row) and now == was[..at] + [row] + was[at + 1..]
+}
+
+// A split halves just one row, unless the table is full.
+pub spec fn is_split(was: [Row], now: [Row], at: Size, max_rows: Size) -> Bool {
+  if was.size == max_rows { return now == was }
+  now.size == was.size + 1
+    and now[..at] == was[..at]
+    and now[at + 2..] == was[at + 1..]
+    and timetable.are_halves(now[at], now[at + 1], was[at])
+}
+
+// A deletion removes just one row, unless it's the only one.
+pub spec fn is_deleted(was: [Row], now: [Row], at: Size) -> Bool {
+  now == if was.size == 1 { was } else { was[..at] + was[at + 1..] }
+}
+
 pub fn Game.apply(edit self, action: Action) {
   // An edit changes no row above the selected one, and no rocket's flight through those rows.
   spec was = old @rows()
@@ -96,14 +116,22 @@ pub fn Game.apply(edit self, action: Action) {
     later_rows_change_nothing_earlier(rocket, was, @rows(), above)
   }
 
-  // Typing changes no table, and any other action enters the number first.
+  // Typing changes no table, and any other action leaves no number half typed.
   claim if action is :digit(_) | :backspace | :cancel {
     @attempts == old @attempts
   } else {
     @typed.is_empty()
   }
 
-  claim if action is :enter | :move(_, _) { @rows() == rows_as_typed(old self) }
+  // Each edit is made to the table as I typed it, and changing missions leaves that table behind.
+  spec seen = rows_as_typed(old self)
+  claim if action is :enter | :move(_, _) { @rows() == seen }
+  claim if action is :nudge(amount) { is_nudged(seen, @rows(), old @row, old @field, amount) }
+  claim if action is :split { is_split(seen, @rows(), old @row, @mission.max_rows) }
+  claim if action is :delete { is_deleted(seen, @rows(), old @row) }
+  claim if action is :next_mission | :previous_mission {
+    @attempts[Int(old @mission)].plan.rows == seen
+  }
 
   claim if action is :restore_best and @attempt().best is some(best) { @rows() == best.plan.rows }
 
@@ -146,14 +174,9 @@ fn Game.move(edit self, rows: Int, fields: Int) {
   @field = Field.all[(Int(@field) + fields).clamp(0, Field.all.size - 1)]
 }
 
-// A nudge stops at the end of the field's range.
 fn Game.nudge(edit self, amount: Int) {
   claim stays_in_mission(old self, self) and @typed == old @typed
-  spec was = (old @rows())[old @row]
-  claim was.changed(
-    old @field,
-    (was.get(old @field) + amount).clamp((old @field).low, (old @field).high),
-  ) is some(now) and @rows() == (old @rows())[..old @row] + [now] + (old @rows())[old @row + 1..]
+  claim is_nudged(old @rows(), @rows(), old @row, old @field, amount)
 
   field = @field
   value = (@rows()[@row].get(field) + amount).clamp(field.low, field.high)
@@ -171,25 +194,15 @@ fn Game.enter_typed(edit self) {
 
 // The second half is selected.
 fn Game.split(edit self) {
-  spec was = old @rows()
-  spec at = old @row
   claim stays_in_mission(old self, self) and @typed == old @typed
-  claim if was.size == @mission.max_rows {
-    @rows() == was
-  } else {
-    @rows().size == was.size + 1
-      and @rows()[..at] == was[..at]
-      and @rows()[at + 2..] == was[at + 1..]
-      and timetable.are_halves(@rows()[at], @rows()[at + 1], was[at])
-  }
+  claim is_split(old @rows(), @rows(), old @row, @mission.max_rows)
 
   if @change_table((edit plan, row) => plan.split(row)) { @move(1, 0) }
 }
 
 fn Game.delete(edit self) {
-  spec was = old @rows()
   claim stays_in_mission(old self, self) and @typed == old @typed
-  claim @rows() == if was.size == 1 { was } else { was[..old @row] + was[old @row + 1..] }
+  claim is_deleted(old @rows(), @rows(), old @row)
 
   _ = @change_table((edit plan, at) => plan.delete(at))
 }
