@@ -87,7 +87,7 @@ pub fn Attempt.checkpoint(edit self) {
 
 // Returns false if there's nothing to undo.
 pub fn Attempt.undo(edit self) -> Bool {
-  claim result == not (old @past).is_empty()
+  claim result == not (old @past).is_empty() and result == old @is_edited()
   claim if result { @past + [@plan] == old @past } else { self == old self }
   claim @best == old @best
 
