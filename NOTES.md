@@ -4,6 +4,13 @@
 - **Should progress be saved?** SPEC.md doesn't ask for it, so the game touches no files. Instead,
   every mission is open from the start, and quitting prints the player's tables, which give the same
   flights when they're typed in again.
+- **Should a refused number stop the command that follows it?** It doesn't, so Space launches the
+  old value and only explains afterward, and `u` undoes an earlier edit, with no redo. Stopping
+  would cost a second press of the key.
+- **Should adding a row to one of 1 s be refused?** It repeats the row, which adds a second and so
+  changes the later flight, as no other split does.
+- **Should an escape that ends in the air allow for drag?** Verdicts go by gravity alone, so a rocket
+  that's barely at escape speed there "escapes", though the air would slow it. It fails either way.
 
 ## Rules that must always hold
 1. All three rockets fly exactly the table that I see.
@@ -37,3 +44,4 @@
 - Each mission has its own table and undo history. A run of nudges to one cell is undone at once.
 - Going on to a mission that has no edits brings the current table along, cut to the rows allowed.
 - On the help page and during a launch, `q` goes back to the table instead of quitting.
+- Quitting prints each mission's best table, and its current one if that's different and has edits.
