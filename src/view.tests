@@ -367,3 +367,48 @@ test "a stress of over 100 kPa doesn't run into the speed" {
   rows = [row(90, 0, 100), row(432, 180, 0), row(5, 90, 0)]
   expect screen_after(keys_for(:first_light, rows) + "\r").contains(" 120.5")
 }
+
+const opening: List<Row> = [row(50, 10, 92), row(60, 40, 80), row(120, 90, 0), row(50, 90, 55)]
+
+test "a refused number stops u from undoing an earlier edit" {
+  game = game_after("ll90\rjjj590u")
+  expect game.rows().map(line => line.throttle) == [90, 80, 0, 55]
+  expect game.notice == "Throttle goes from 0 to 100."
+  expect game_after("ll90\rjjj590uu").rows() == opening
+}
+
+test "a refused number stops x from deleting the row" {
+  game = game_after("j1200x")
+  expect game.rows() == opening and game.notice == "Time goes from 1 to 999."
+  expect game_after("j1200xx").rows() == [opening[0], opening[2], opening[3]]
+}
+
+test "a refused number keeps me at the table" {
+  var app = App(), session = ui.Session.new((80, 24))
+  session.send_keys("ll900" + each("+", "n", " ", "?", "q"))
+  screen = render(edit session, edit app).text()
+  expect screen.contains("Mission 1 of 5") and screen.contains("Throttle goes from 0 to 100.")
+  expect app.game.rows() == opening and not session.has_quit()
+}
+
+test "a second q quits after a refused number" {
+  var app = App(), session = ui.Session.new((80, 24))
+  session.send_keys("ll900qq")
+  _ = render(edit session, edit app)
+  expect session.has_quit()
+}
+
+test "a refused number doesn't stop me from choosing another cell" {
+  expect screen_after("1200l").contains("Time goes from 1 to 999.")
+  expect game_after("1200l15\r").rows()[0] == row(50, 15, 92)
+}
+
+test "a refused number doesn't stop q in a terminal that has shrunk" {
+  var app = App(), session = ui.Session.new((80, 24))
+  session.send_keys("ll900")
+  _ = render(edit session, edit app)
+  session.resize(each((79, 24), (80, 19)))
+  session.send_keys("q")
+  _ = render(edit session, edit app)
+  expect session.has_quit() and app.game.rows() == opening
+}
