@@ -70,6 +70,11 @@ pub spec fn rows_as_typed(game: Game) -> [Row] {
   rows[..game.row] + [changed] + rows[game.row + 1..]
 }
 
+// The number that I've typed is out of its cell's range.
+pub spec fn has_bad_number(game: Game) -> Bool {
+  game.typed.to_int() is some(value) and not (game.field.low <= value <= game.field.high)
+}
+
 // It's the same mission, and no other mission's attempt has changed.
 spec fn stays_in_mission(before: Game, after: Game) -> Bool {
   after.mission == before.mission and every other: Mission {
@@ -123,17 +128,31 @@ pub fn Game.apply(edit self, action: Action) {
     @typed.is_empty()
   }
 
+  // A refused number costs me no table, undo or best score, and leaves me in the same mission and
+  // cell, unless I chose another cell.
+  spec is_refused = has_bad_number(old self)
+  claim if is_refused { @attempts == old @attempts and @mission == old @mission }
+  claim if is_refused and action is not :move(_, _) { @row == old @row and @field == old @field }
+
   // Each edit is made to the table as I typed it, and changing missions leaves that table behind.
   spec seen = rows_as_typed(old self)
   claim if action is :enter | :move(_, _) { @rows() == seen }
-  claim if action is :nudge(amount) { is_nudged(seen, @rows(), old @row, old @field, amount) }
-  claim if action is :split { is_split(seen, @rows(), old @row, @mission.max_rows) }
-  claim if action is :delete { is_deleted(seen, @rows(), old @row) }
+  claim if not is_refused and action is :nudge(amount) {
+    is_nudged(seen, @rows(), old @row, old @field, amount)
+  }
+
+  claim if not is_refused and action is :split {
+    is_split(seen, @rows(), old @row, @mission.max_rows)
+  }
+
+  claim if not is_refused and action is :delete { is_deleted(seen, @rows(), old @row) }
   claim if action is :next_mission | :previous_mission {
     @attempts[Int(old @mission)].plan.rows == seen
   }
 
-  claim if action is :restore_best and @attempt().best is some(best) { @rows() == best.plan.rows }
+  claim if not is_refused and action is :restore_best and @attempt().best is some(best) {
+    @rows() == best.plan.rows
+  }
 
   // My work on other missions is left alone. Only one with no edits takes the table along.
   claim every other: Mission {

@@ -183,7 +183,7 @@ fn Model.apply(edit self, action: Action) {
   if action is not :digit(_) | :backspace | :cancel and not @digits.is_empty() {
     var number = 0
     for digit in replace(edit @digits, []) { number = number * 10 + digit }
-    if low <= number <= high { @set_cell(number) }
+    if low <= number <= high { @set_cell(number) } else if action is not :move(_, _) { return }
   }
 
   cells = @cells()

@@ -5,7 +5,7 @@ import ./advice
 import ./charts
 import ./display { muted, strong }
 import ./flight
-import ./game { Action, Game, keeps_best_scores }
+import ./game { Action, Game, has_bad_number, keeps_best_scores }
 import ./help
 import ./mission { Fleet, Mission, fly_all }
 import ./replay { Replay }
@@ -93,6 +93,14 @@ fn screen(edit app: App) {
 // Leaving the table enters the number that was typed, as any other command does.
 fn offer_ways_out(edit app: App) {
   require app.screen is :editor
+
+  // A refused number keeps me at the table, with all of my work as it was.
+  claim if has_bad_number(old app.game) {
+    app.screen is :editor
+      and ui.quit never called
+      and app.game.attempts == old app.game.attempts
+      and app.game.mission == old app.game.mission
+  }
 
   if ui.is_pressed(:char('?')) {
     app.game.apply(:enter)

@@ -412,3 +412,39 @@ test "a refused number doesn't stop q in a terminal that has shrunk" {
   _ = render(edit session, edit app)
   expect session.has_quit() and app.game.rows() == opening
 }
+
+// Returns whether the game has quit, and the game and its screen, after these keys and events.
+fn outcome(keys: Str, events: [tui.Event]) -> (Bool, Game, Text) {
+  var app = App(), session = ui.Session.new((80, 24))
+  session.send_keys(keys)
+  for event in events { session.send_event(event) }
+  screen = render(edit session, edit app).text()
+  (session.has_quit(), app.game, screen)
+}
+
+// Returns every key that the table listens for, but those that type a number or choose a cell.
+fn commands() -> List<tui.Event> {
+  var app = App(), session = ui.Session.new((80, 24))
+  _ = render(edit session, edit app)
+  session.active_events().filter(event => {
+    event is not :key(:char('0'..='9' | 'h' | 'j' | 'k' | 'l'), _)
+      and event is not :key(:backspace | :escape | :tab | :up | :down | :left | :right, _)
+  })
+}
+
+test "any command just explains a refused number, and then works as usual" {
+  // In a middle mission that's won and then spoiled, every command has something to do.
+  start = keys_for(:cloud_atlas, solution(:the_eye)) + "\r]k"
+  (cell, number, message) = each(
+    ("hh", "0", "Time goes from 1 to 999."),
+    ("h", "181", "Tilt goes from 0 to 180."),
+    ("", "12345", "Throttle goes from 0 to 100."),
+  )
+  command = each(commands())
+  (has_quit, game, screen) = outcome(start + cell + number, [command])
+  before = game_after(start + cell)
+  expect game.attempts == before.attempts and game.mission == before.mission
+  expect (game.row, game.field) == (before.row, before.field) and game.typed.is_empty()
+  expect screen.contains(message) and not has_quit
+  expect outcome(start + cell + number, [command, command]) == outcome(start + cell, [command])
+}
