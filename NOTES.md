@@ -4,9 +4,6 @@
 - **Should progress be saved?** SPEC.md doesn't ask for it, so the game touches no files. Instead,
   every mission is open from the start, and quitting prints the player's tables, which give the same
   flights when they're typed in again.
-- **Should a refused number stop the command that follows it?** It doesn't, so Space launches the
-  old value and only explains afterward, and `u` undoes an earlier edit, with no redo. Stopping
-  would cost a second press of the key.
 - **Should adding a row to one of 1 s be refused?** It repeats the row, which adds a second and so
   changes the later flight, as no other split does.
 - **Should an escape that ends in the air allow for drag?** Verdicts go by gravity alone, so a rocket
@@ -21,6 +18,8 @@
    them. My best score never goes down.
 6. My table never has more rows than the mission allows.
 7. Every mission can be won, and each allows a narrower orbit and fewer rows than the one before.
+8. A key that tries to enter a refused number changes no table, undo history, best score or mission,
+   and launches nothing.
 
 ## Other rules
 - The planet has a radius of 700 km and doesn't spin. Its air ends at 70 km, and a lowest point of
@@ -39,8 +38,10 @@
 - Adding a row splits the selected one's time in two, so the flights stay as they were. A row of 1 s
   is repeated instead.
 - A typed number is also entered by going on to another cell, command or the launch. Help and `q`
-  are commands too, but Ctrl-C isn't. If the number is refused, the command or launch goes ahead
-  without it.
+  are commands too, but Ctrl-C isn't.
+- A refused number is dropped, with a message about the cell's range, and the key that tried to
+  enter it does nothing more. Only choosing another cell, and `q` on the "terminal too small"
+  screen, still go ahead.
 - Each mission has its own table and undo history. A run of nudges to one cell is undone at once.
 - Going on to a mission that has no edits brings the current table along, cut to the rows allowed.
 - On the help page and during a launch, `q` goes back to the table instead of quitting.

@@ -75,6 +75,14 @@ pub spec fn has_bad_number(game: Game) -> Bool {
   game.typed.to_int() is some(value) and not (game.field.low <= value <= game.field.high)
 }
 
+// Returns false if a number has been typed that its cell would refuse.
+pub fn Game.can_enter(self) -> Bool {
+  claim result == not has_bad_number(self)
+
+  value = @typed.to_int() else return true
+  @rows()[@row].changed(@field, value) is not none
+}
+
 // It's the same mission, and no other mission's attempt has changed.
 spec fn stays_in_mission(before: Game, after: Game) -> Bool {
   after.mission == before.mission and every other: Mission {
@@ -165,8 +173,13 @@ pub fn Game.apply(edit self, action: Action) {
   @notice.clear()
   if action is not :nudge(_) { @is_nudging = false }
 
-  // Going on to anything else enters the number that was typed.
-  if action is not :digit(_) | :backspace | :cancel { @enter_typed() }
+  // Going on to anything else enters the number that was typed. If that's refused, only a move goes
+  // ahead, so that the next number lands in the cell that it's meant for.
+  if action is not :digit(_) | :backspace | :cancel {
+    goes_ahead = @can_enter() or action is :move(_, _)
+    @enter_typed()
+    if not goes_ahead { return }
+  }
 
   match action {
     :move(rows, fields) => @move(rows, fields)
@@ -205,6 +218,7 @@ fn Game.nudge(edit self, amount: Int) {
 fn Game.enter_typed(edit self) {
   claim stays_in_mission(old self, self) and @row == old @row and @field == old @field
   claim @typed.is_empty() and @rows() == rows_as_typed(old self)
+  claim if has_bad_number(old self) { @attempts == old @attempts }
 
   value = replace(edit @typed, "").to_int() else return
   field = @field

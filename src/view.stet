@@ -65,7 +65,12 @@ pub fn show(edit app: App) {
       ui.text(
         "The game needs a terminal of at least {sheet.width} by {min_lines}. Press q to quit."
       )
-      if ui.is_pressed(:char('q')) { quit(edit app) }
+
+      // A refused number can't be typed again on this screen, so it doesn't stop q.
+      if ui.is_pressed(:char('q')) {
+        app.game.apply(:enter)
+        ui.quit()
+      }
     } else {
       screen(edit app)
     }
@@ -73,6 +78,8 @@ pub fn show(edit app: App) {
 }
 
 fn screen(edit app: App) {
+  claim keeps_best_scores(old app.game.attempts, app.game.attempts)
+
   match edit app.screen {
     :editor => {
       take_edits(edit app.game)
@@ -94,6 +101,8 @@ fn screen(edit app: App) {
 fn offer_ways_out(edit app: App) {
   require app.screen is :editor
 
+  claim keeps_best_scores(old app.game.attempts, app.game.attempts)
+
   // A refused number keeps me at the table, with all of my work as it was.
   claim if has_bad_number(old app.game) {
     app.screen is :editor
@@ -103,19 +112,21 @@ fn offer_ways_out(edit app: App) {
   }
 
   if ui.is_pressed(:char('?')) {
-    app.game.apply(:enter)
-    app.screen = :help
+    if enter(edit app.game) { app.screen = :help }
   } else if ui.is_pressed(:char(' ')) {
-    app.game.apply(:enter)
-    app.screen = :launch(Replay(app.game.mission, app.game.rows()))
+    if enter(edit app.game) {
+      app.screen = :launch(Replay(app.game.mission, app.game.rows()))
+    }
   } else if ui.is_pressed(:char('q')) {
-    quit(edit app)
+    if enter(edit app.game) { ui.quit() }
   }
 }
 
-fn quit(edit app: App) {
-  app.game.apply(:enter)
-  ui.quit()
+// Enters any number that was typed, and returns false if it's refused.
+fn enter(edit game: Game) -> Bool {
+  is_accepted = game.can_enter()
+  game.apply(:enter)
+  is_accepted
 }
 
 // Here q goes back too, so that leaving a page never ends the game by accident.

@@ -337,9 +337,9 @@ test "Space enters the number that's being typed, and the launch flies it" {
   expect screen_after("ll--jjj59  ") == screen_after(winning_keys)
 }
 
-test "a number that's refused at launch isn't flown, and is explained afterward" {
-  expect screen_after("ll101 ").contains("Row 1: tilt 10°, throttle 92%")
-  expect screen_after("ll101  ") == screen_after("ll101\r")
+test "a refused number stops the launch, and a second Space flies the old value" {
+  expect screen_after("ll101 ") == screen_after("ll101\r")
+  expect screen_after("ll101  ").contains("Row 1: tilt 10°, throttle 92%")
 }
 
 test "asking for help or quitting enters the number that's being typed" {
