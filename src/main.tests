@@ -61,3 +61,10 @@ test "it says so if there's no terminal" {
   Terminal.attached = false
   expect main() == 1 and Log.lines.any(line => line.contains("can't use the terminal"))
 }
+
+test "Ctrl-H takes back a digit" {
+  run_as_written()
+  Stdin.after(1s, "45\x088\r")
+  Stdin.after(2s, "q")
+  expect main() == 0 and Stdout.out.contains("  48s 10° 92% | ")
+}
