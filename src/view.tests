@@ -305,6 +305,7 @@ const documented_keys: List<(Text, Action)> = [
   ("[", :nudge(-10)),
   ("\x1b[6~", :nudge(-10)),
   ("\x7f", :backspace),
+  ("\x08", :backspace),
   ("\r", :enter),
   ("\x1b", :cancel),
   ("a", :split),
@@ -447,4 +448,17 @@ test "any command just explains a refused number, and then works as usual" {
   expect (game.row, game.field) == (before.row, before.field) and game.typed.is_empty()
   expect screen.contains(message) and not has_quit
   expect outcome(start + cell + number, [command, command]) == outcome(start + cell, [command])
+}
+
+test "it makes no difference how my terminal sends a key, whatever I'm doing" {
+  // Backspace is byte 127 or Ctrl-H, and an arrow begins with Esc [ or with Esc O.
+  (usual, other) = each(
+    ("\x7f", "\x08"),
+    ("\x1b[A", "\x1bOA"),
+    ("\x1b[B", "\x1bOB"),
+    ("\x1b[C", "\x1bOC"),
+    ("\x1b[D", "\x1bOD"),
+  )
+  start = "jl" + each("", "4", "45", "1200", "+", "u", "?", " ")
+  expect outcome(start + other, []) == outcome(start + usual, [])
 }
