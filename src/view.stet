@@ -147,6 +147,9 @@ fn take_edits(edit game: Game) {
     if ui.is_pressed(key) { game.apply(action) }
   }
 
+  // Some terminals send Backspace as Ctrl-H.
+  if ui.is_pressed(:char('h'), mods: :ctrl) { game.apply(:backspace) }
+
   for digit in 0..=9 {
     if ui.is_pressed(:char(Char(u8('0' + digit)))) { game.apply(:digit(digit)) }
   }
