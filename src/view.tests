@@ -414,11 +414,10 @@ test "a refused number doesn't stop q in a terminal that has shrunk" {
   expect session.has_quit() and app.game.rows() == opening
 }
 
-// Returns whether the game has quit, and the game and its screen, after these keys and events.
-fn outcome(keys: Str, events: [tui.Event]) -> (Bool, Game, Text) {
-  var app = App(), session = ui.Session.new((80, 24))
-  session.send_keys(keys)
-  for event in events { session.send_event(event) }
+// Returns whether it has quit, and the game and its screen, after this event at the table.
+fn outcome(game: Game, event: tui.Event) -> (Bool, Game, Text) {
+  var app = App { game }, session = ui.Session.new((80, 24))
+  session.send_event(event)
   screen = render(edit session, edit app).text()
   (session.has_quit(), app.game, screen)
 }
@@ -434,20 +433,22 @@ fn commands() -> List<tui.Event> {
 }
 
 test "any command just explains a refused number, and then works as usual" {
-  // In a middle mission that's won and then spoiled, every command has something to do.
-  start = keys_for(:cloud_atlas, solution(:the_eye)) + "\r]k"
   (cell, number, message) = each(
     ("hh", "0", "Time goes from 1 to 999."),
     ("h", "181", "Tilt goes from 0 to 180."),
     ("", "12345", "Throttle goes from 0 to 100."),
   )
-  command = each(commands())
-  (has_quit, game, screen) = outcome(start + cell + number, [command])
-  before = game_after(start + cell)
-  expect game.attempts == before.attempts and game.mission == before.mission
-  expect (game.row, game.field) == (before.row, before.field) and game.typed.is_empty()
-  expect screen.contains(message) and not has_quit
-  expect outcome(start + cell + number, [command, command]) == outcome(start + cell, [command])
+
+  // In a middle mission that's won and then spoiled, every command has something to do.
+  start = keys_for(:cloud_atlas, solution(:the_eye)) + "\r]k" + cell
+  (before, mistyped) = (game_after(start), game_after(start + number))
+  for command in commands() {
+    (has_quit, game, screen) = outcome(mistyped, command)
+    expect game.attempts == before.attempts and game.mission == before.mission
+    expect (game.row, game.field) == (before.row, before.field) and game.typed.is_empty()
+    expect screen.contains(message) and not has_quit
+    expect outcome(game, command) == outcome(before, command)
+  }
 }
 
 test "it makes no difference how my terminal sends a key, whatever I'm doing" {
@@ -460,5 +461,6 @@ test "it makes no difference how my terminal sends a key, whatever I'm doing" {
     ("\x1b[D", "\x1bOD"),
   )
   start = "jl" + each("", "4", "45", "1200", "+", "u", "?", " ")
-  expect outcome(start + other, []) == outcome(start + usual, [])
+  expect game_after(start + other) == game_after(start + usual)
+  expect screen_after(start + other) == screen_after(start + usual)
 }
