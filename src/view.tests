@@ -464,3 +464,20 @@ test "it makes no difference how my terminal sends a key, whatever I'm doing" {
   expect game_after(start + other) == game_after(start + usual)
   expect screen_after(start + other) == screen_after(start + usual)
 }
+
+test "nudging a cell and back doesn't keep my winning table out of that mission" {
+  game = game_after("n+-pll90jjj59\rn")
+  expect game.mission is :cloud_atlas
+  expect game.rows() == [row(50, 10, 90), opening[1], opening[2], row(50, 90, 59)]
+}
+
+test "nudging a cell and back leaves nothing to undo, but keeps a best score from on the way" {
+  keys = "ll90jjj++++----u"
+  expect game_after(keys).rows() == opening and screen_after(keys).contains("best 610 kg")
+  expect game_after(keys + "b").rows().map(line => line.throttle) == [90, 80, 0, 59]
+}
+
+test "nudges that pass through their first value are undone at once" {
+  expect game_after("+--u").rows() == opening
+  expect game_after("+--uu").notice == "There's nothing to undo."
+}
