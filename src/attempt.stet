@@ -59,6 +59,11 @@ pub fn Attempt.new(mission: Mission) -> Attempt {
 
 pub fn Attempt.is_edited(self) -> Bool { not @past.is_empty() }
 
+// Each undo, however far back, gives a different table from the one that it replaces.
+pub spec fn Attempt.has_no_idle_undo(self) -> Bool {
+  @past.last() != @plan and every at in 1..@past.size { @past[at - 1] != @past[at] }
+}
+
 // Replaces the table with as many of these rows as fit. This can't be undone by itself, so call
 // `checkpoint` first.
 pub fn Attempt.set_rows(edit self, rows: [Row]) {

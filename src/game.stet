@@ -42,6 +42,8 @@ pub type Game {
   claim @attempts.size == 5 and every each: Mission { @attempts[Int(each)].mission == each }
   // The selected row is in the table.
   claim @row < @attempts[Int(@mission)].plan.rows.size
+  // All that can be undone is a real change.
+  claim every attempt in @attempts { attempt.has_no_idle_undo() }
   claim every method { keeps_best_scores(old @attempts, @attempts) }
 
 // No mission's best score is lost or goes down.
@@ -160,6 +162,11 @@ pub fn Game.apply(edit self, action: Action) {
 
   claim if not is_refused and action is :restore_best and @attempt().best is some(best) {
     @rows() == best.plan.rows
+  }
+
+  // An undo changes the table exactly when there's an edit to undo, counting the typed number.
+  claim if not is_refused and action is :undo {
+    (@rows() != seen) == (seen != was or old @attempt().is_edited())
   }
 
   // My work on other missions is left alone. Only one with no edits takes the table along.

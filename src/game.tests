@@ -71,6 +71,15 @@ test "a run of nudges is undone at once" {
   expect game.rows()[0] == row(51, 10, 92)
 }
 
+test "every short run of nudges is one edit, or none if it ends where it began" {
+  // The throttle is at 99% after an earlier edit, so that some runs meet the end of its range.
+  start = after([right, right, :digit(9), :digit(9), :enter])
+  var game = copy start
+  for _ in 0..each(1..=4) { game.apply(:nudge(each(-1, 1, 10))) }
+  if game.rows() != start.rows() { game.apply(:undo) }
+  expect game.attempts == start.attempts
+}
+
 test "the best table can be brought back, and that can be undone" {
   won_then_spoiled: List<Action> = [
     right,
@@ -148,7 +157,8 @@ data Model {
   row: Int = 0,
   column: Int = 0,
   digits: List<Int> = [],
-  is_in_nudges: Bool = false,
+  // The table that a run of nudges began with. The run only joins the past once it has ended.
+  before_nudges: Cells? = none,
 }
 
 const ranges = [(1, 999), (0, 180), (0, 100)]
@@ -167,23 +177,33 @@ fn Model.show(edit self, cells: Cells) {
 
 fn Model.edit_to(edit self, cells: Cells) {
   if cells == @cells() { return }
-  if not @is_in_nudges { @works[@mission].past.push(@cells()) }
+  @works[@mission].past.push(@cells())
   @show(cells)
 }
 
-fn Model.set_cell(edit self, value: Int) {
+fn Model.with_cell(self, value: Int) -> Cells {
   var cells = @cells()
   cells[@row][@column] = value
-  @edit_to(cells)
+  cells
+}
+
+fn Model.end_nudges(edit self) {
+  if @before_nudges.take() is some(before) and before != @cells() {
+    @works[@mission].past.push(before)
+  }
 }
 
 fn Model.apply(edit self, action: Action) {
   (low, high) = ranges[@column]
-  if action is not :nudge(_) { @is_in_nudges = false }
+  if action is not :nudge(_) { @end_nudges() }
   if action is not :digit(_) | :backspace | :cancel and not @digits.is_empty() {
     var number = 0
     for digit in replace(edit @digits, []) { number = number * 10 + digit }
-    if low <= number <= high { @set_cell(number) } else if action is not :move(_, _) { return }
+    if low <= number <= high {
+      @edit_to(@with_cell(number))
+    } else if action is not :move(_, _) {
+      return
+    }
   }
 
   cells = @cells()
@@ -191,8 +211,8 @@ fn Model.apply(edit self, action: Action) {
   match action {
     :move(rows, fields) => (@row, @column) = (max(@row + rows, 0), (@column + fields).clamp(0, 2))
     :nudge(amount) => {
-      @set_cell((line[@column] + amount).clamp(low, high))
-      if @cells() != cells { @is_in_nudges = true }
+      if @before_nudges is none { @before_nudges = cells }
+      @show(@with_cell((line[@column] + amount).clamp(low, high)))
     }
     :digit(digit) => if @digits == [0] {
       @digits = [digit]
