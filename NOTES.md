@@ -20,6 +20,7 @@
 7. Every mission can be won, and each allows a narrower orbit and fewer rows than the one before.
 8. A key that tries to enter a refused number changes no table, undo history, best score or mission,
    and launches nothing.
+9. Whenever `u` undoes something, the table changes.
 
 ## Other rules
 - The planet has a radius of 700 km and doesn't spin. Its air ends at 70 km, and a lowest point of
@@ -42,7 +43,11 @@
 - A refused number is dropped, with a message about the cell's range, and the key that tried to
   enter it does nothing more. Only choosing another cell, and `q` on the "terminal too small"
   screen, still go ahead.
-- Each mission has its own table and undo history. A run of nudges to one cell is undone at once.
+- Each mission has its own table and undo history. A run of nudges to one cell is undone at once,
+  even if it passes through its first value. One that ends on that value is no edit, and leaves
+  nothing to undo, but a best score that was earned on the way stays, with its table.
+- `u` straight after a typed number enters the number and then undoes it, so the cell goes back to
+  its old value.
 - Going on to a mission that has no edits brings the current table along, cut to the rows allowed.
 - On the help page and during a launch, `q` goes back to the table instead of quitting.
 - Quitting prints each mission's best table, and its current one if that's different and has edits.

@@ -90,6 +90,20 @@ pub fn Attempt.checkpoint(edit self) {
   @past.push(@plan)
 }
 
+// Replaces the table as an edit that can be undone, unless it's the same. Returns whether it did.
+pub fn Attempt.change_to(edit self, rows: [Row]) -> Bool {
+  require not rows.is_empty()
+
+  claim @plan.rows == rows[..min(rows.size, @mission.max_rows)] and result == (@plan != old @plan)
+  claim if result { @past == old @past + [old @plan] } else { self == old self }
+  claim @best == old @best or @best?.plan == @plan
+
+  if Timetable(rows, @mission.max_rows) == @plan { return false }
+  @checkpoint()
+  @set_rows(rows)
+  true
+}
+
 // Returns false if there's nothing to undo.
 pub fn Attempt.undo(edit self) -> Bool {
   claim result == not (old @past).is_empty() and result == old @is_edited()

@@ -35,7 +35,7 @@ pub type Game {
   pub readonly typed: Text = "",
   // Why the last action did nothing, if the player may wonder.
   pub readonly notice: Text = "",
-  // A run of nudges to one cell is undone all at once.
+  // The last edit is a run of nudges to the selected cell, and another nudge would be part of it.
   is_nudging: Bool = false,
 }
   // Each attempt is judged by its own mission's limits.
@@ -219,7 +219,7 @@ fn Game.nudge(edit self, amount: Int) {
 
   field = @field
   value = (@rows()[@row].get(field) + amount).clamp(field.low, field.high)
-  if @change_table((edit plan, at) => plan.set(at, field, value)) { @is_nudging = true }
+  @is_nudging = @change_table((edit plan, at) => plan.set(at, field, value))
 }
 
 fn Game.enter_typed(edit self) {
@@ -249,6 +249,7 @@ fn Game.delete(edit self) {
 
 fn Game.undo(edit self) {
   claim stays_in_mission(old self, self) and @typed == old @typed
+  claim (@rows() != old @rows()) == old @attempt().is_edited()
 
   edit current = @attempts[Int(@mission)]
   if not current.undo() { @notice = "There's nothing to undo." }
@@ -267,7 +268,7 @@ fn Game.restore_best(edit self) {
   _ = @change_table((edit plan, _) => plan = best.plan)
 }
 
-// Makes a change, which is given the selected row, and returns whether the table is now different.
+// Makes a change, which is given the selected row, and returns whether that leaves an edit to undo.
 fn Game.change_table(edit self, change: fn(edit Timetable, Size) fails Refusal) -> Bool {
   var plan = copy @attempt().plan
   change(edit plan, @row) catch refusal {
@@ -275,12 +276,12 @@ fn Game.change_table(edit self, change: fn(edit Timetable, Size) fails Refusal) 
     return false
   }
 
+  // A run of nudges is one edit to the table that it began with, so it's none if it ends there.
   edit current = @attempts[Int(@mission)]
-  if plan == current.plan { return false }
-  if not @is_nudging { current.checkpoint() }
-  current.set_rows(plan.rows)
+  if @is_nudging { _ = current.undo() }
+  is_edit = current.change_to(plan.rows)
   @row = nearest_row(@row, current)
-  true
+  is_edit
 }
 
 // When a table gets shorter, the selection moves up with its end.
