@@ -481,3 +481,15 @@ test "nudges that pass through their first value are undone at once" {
   expect game_after("+--u").rows() == opening
   expect game_after("+--uu").notice == "There's nothing to undo."
 }
+
+test "a row of 1 s can't be split, and one of 2 s can" {
+  game = game_after("1a")
+  expect game.rows() == [row(1, 10, 92)] + opening[1..] and game.row == 0
+  expect screen_after("1a").contains("A row of 1 s can't be split.")
+  expect game_after("1au").attempts == Game().attempts
+  expect game_after("1a2a").rows() == [row(1, 10, 92), row(1, 10, 92)] + opening[1..]
+}
+
+test "a full table is the reason given, even for a row of 1 s" {
+  expect game_after("aaa1a").notice == "This mission allows only 7 rows."
+}
