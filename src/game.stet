@@ -164,6 +164,13 @@ pub fn Game.apply(edit self, action: Action) {
     @rows() == best.plan.rows
   }
 
+  // Adding a row never changes how any rocket's flight ends.
+  claim every rocket: Rocket {
+    if action is :split and fly(rocket, seen) returns before {
+      if fly(rocket, @rows()) returns after { identical(after.end(), before.end()) }
+    }
+  }
+
   // An undo changes the table exactly when there's an edit to undo, counting the typed number.
   claim if not is_refused and action is :undo {
     (@rows() != seen) == (seen != was or old @attempt().is_edited())

@@ -146,6 +146,16 @@ test "in every row of a winning table, an edit changes all three flights from th
   expect Rocket.all.all(rocket => now.of(rocket).legs[at..] != was.of(rocket).legs[at..])
 }
 
+test "adding a row changes no second of any flight, however short the row is" {
+  (at, seconds) = (each(0..5), each(1, 2, 3, 8))
+  var game = playing(:first_light, solution(:storm_watch))
+  for action in [Action.move(i8(at), 0), :digit(seconds), :enter] { game.apply(action) }
+  was = fly_all(game.rows())
+  game.apply(:split)
+  now = fly_all(game.rows())
+  expect Rocket.all.all(rocket => now.of(rocket).track() == was.of(rocket).track())
+}
+
 // A plain model of the rules in NOTES.md. It shares only the scoring with the game.
 type Cells = List<List<Int>>
 
@@ -222,11 +232,8 @@ fn Model.apply(edit self, action: Action) {
     :backspace => _ = @digits.pop()
     :enter => {}
     :cancel => @digits = []
-    :split => if cells.size < 7 - @mission {
-      halves: Cells = [
-        [(line[0] + 1) / 2, line[1], line[2]],
-        [max(line[0] / 2, 1), line[1], line[2]],
-      ]
+    :split => if cells.size < 7 - @mission and line[0] > 1 {
+      halves: Cells = [[(line[0] + 1) / 2, line[1], line[2]], [line[0] / 2, line[1], line[2]]]
       @edit_to(above + halves + below)
       @row += 1
     }
