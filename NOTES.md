@@ -4,8 +4,6 @@
 - **Should progress be saved?** SPEC.md doesn't ask for it, so the game touches no files. Instead,
   every mission is open from the start, and quitting prints the player's tables, which give the same
   flights when they're typed in again.
-- **Should adding a row to one of 1 s be refused?** It repeats the row, which adds a second and so
-  changes the later flight, as no other split does.
 - **Should an escape that ends in the air allow for drag?** Verdicts go by gravity alone, so a rocket
   that's barely at escape speed there "escapes", though the air would slow it. It fails either way.
 
@@ -21,6 +19,7 @@
 8. A key that tries to enter a refused number changes no table, undo history, best score or mission,
    and launches nothing.
 9. Whenever `u` undoes something, the table changes.
+10. Adding a row never changes how any rocket's flight ends.
 
 ## Other rules
 - The planet has a radius of 700 km and doesn't spin. Its air ends at 70 km, and a lowest point of
@@ -37,7 +36,8 @@
 - A winning table scores as soon as it's on the screen. Watching the launch is optional.
 - Orbits and stresses are shown rounded toward failing, so a figure that looks acceptable is.
 - Adding a row splits the selected one's time in two, so the flights stay as they were. A row of 1 s
-  is repeated instead.
+  can't be split. That's refused with a message, which is the one about the mission's rows if the
+  table is also full.
 - A typed number is also entered by going on to another cell, command or the launch. Help and `q`
   are commands too, but Ctrl-C isn't.
 - A refused number is dropped, with a message about the cell's range, and the key that tried to

@@ -38,7 +38,7 @@ pub proof fn splitting_changes_no_flight(
   at: Size,
   later: Size,
 ) {
-  require at <= later < before.size, after.size == before.size + 1, before[at].seconds > 1
+  require at <= later < before.size, after.size == before.size + 1
   require after[..at] == before[..at], after[at + 2..] == before[at + 1..]
   require timetable.are_halves(after[at], after[at + 1], before[at])
 

@@ -102,9 +102,9 @@ pub spec fn is_nudged(was: [Row], now: [Row], at: Size, field: Field, amount: In
   was[at].changed(field, value) is some(row) and now == was[..at] + [row] + was[at + 1..]
 }
 
-// A split halves just one row, unless the table is full.
+// A split halves just one row, unless the table is full or the row lasts only a second.
 pub spec fn is_split(was: [Row], now: [Row], at: Size, max_rows: Size) -> Bool {
-  if was.size == max_rows { return now == was }
+  if was.size == max_rows or was[at].seconds == 1 { return now == was }
   now.size == was.size + 1
     and now[..at] == was[..at]
     and now[at + 2..] == was[at + 1..]
@@ -168,6 +168,10 @@ pub fn Game.apply(edit self, action: Action) {
   claim every rocket: Rocket {
     if action is :split and fly(rocket, seen) returns before {
       if fly(rocket, @rows()) returns after { identical(after.end(), before.end()) }
+    }
+  } by {
+    if action is :split and @rows() != seen {
+      flight.splitting_changes_no_flight(rocket, seen, @rows(), above, seen.size - 1)
     }
   }
 
@@ -298,6 +302,7 @@ fn explain(refusal: Refusal, plan: Timetable) -> Text {
   match refusal {
     :out_of_range(field) => "{field.title} goes from {field.low} to {field.high}."
     :full => "This mission allows only {plan.max_rows} rows."
+    :too_short => "A row of 1 s can't be split."
     :last_row => "The table needs at least one row."
   }
 }

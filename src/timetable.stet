@@ -57,7 +57,7 @@ pub fn Timetable.new(rows: [Row], max_rows: RowLimit) -> Timetable {
   Timetable { rows: rows.first_items(max_rows), max_rows }
 }
 
-pub type Refusal = out_of_range(Field) | full | last_row
+pub type Refusal = out_of_range(Field) | full | too_short | last_row
 
 pub fn Timetable.set(edit self, at: Size, field: Field, value: Int) {
   require at < @rows.size
@@ -74,20 +74,20 @@ pub fn Timetable.set(edit self, at: Size, field: Field, value: Int) {
   @rows[at] = @rows[at].changed(field, value) else fail Refusal.out_of_range(field)
 }
 
-// Two halves have the whole row's settings and share its time evenly, with at least a second each.
+// Two halves have the whole row's settings and share its time evenly.
 pub spec fn are_halves(first: Row, second: Row, whole: Row) -> Bool {
   first.tilt == second.tilt == whole.tilt
     and first.throttle == second.throttle == whole.throttle
-    and first.seconds + second.seconds == max(whole.seconds, 2)
+    and first.seconds + second.seconds == whole.seconds
     and 0 <= first.seconds - second.seconds <= 1
 }
 
 // Adds a row below this one by cutting its time in two, so the flights stay as they were until the
-// player edits one of the halves. A row of one second is repeated instead.
+// player edits one of the halves.
 pub fn Timetable.split(edit self, at: Size) {
   require at < @rows.size
 
-  claim succeeds == (old @rows.size < @max_rows)
+  claim succeeds == (old @rows.size < @max_rows and (old @rows)[at].seconds > 1)
   claim if succeeds { @rows.size == old @rows.size + 1 } else { @rows == old @rows }
   claim @rows[..at] == (old @rows)[..at]
   claim if succeeds {
@@ -95,15 +95,14 @@ pub fn Timetable.split(edit self, at: Size) {
       and @rows[at + 2..] == (old @rows)[at + 1..]
   }
 
-  // The table lasts as long as it did, unless a row was too short to cut.
-  claim if (old @rows)[at].seconds > 1 {
-    @rows.sum(row => row.seconds) == (old @rows).sum(row => row.seconds)
-  }
+  // The table lasts as long as it did.
+  claim @rows.sum(row => row.seconds) == (old @rows).sum(row => row.seconds)
 
   if @rows.size == @max_rows { fail Refusal.full }
   row = @rows[at]
+  if row.seconds == 1 { fail Refusal.too_short }
   @rows[at].seconds = row.seconds.ceil_div(2)
-  @rows.insert(at + 1, Row { ..row, seconds: max(row.seconds / 2, 1) })
+  @rows.insert(at + 1, Row { ..row, seconds: row.seconds / 2 })
 }
 
 pub fn Timetable.delete(edit self, at: Size) {

@@ -15,13 +15,14 @@ test "a value is taken up to each end of its range, and refused beyond it" {
   expect plan.rows[0].get(field) == field.high
 }
 
-test "splitting shares a row's time, until the table is full" {
+test "splitting shares a row's time, until it's a second or the table is full" {
   var plan = Timetable([row(3, 20, 30), row(9, 90, 0)], 4)
   plan.split(0)
   expect plan.rows == [row(2, 20, 30), row(1, 20, 30), row(9, 90, 0)]
-  plan.split(1)
-  expect plan.rows == [row(2, 20, 30), row(1, 20, 30), row(1, 20, 30), row(9, 90, 0)]
-  expect plan.split(3) fails Refusal.full
+  expect plan.split(1) fails Refusal.too_short
+  plan.split(0)
+  expect plan.rows == [row(1, 20, 30), row(1, 20, 30), row(1, 20, 30), row(9, 90, 0)]
+  expect plan.split(each(0, 3)) fails Refusal.full
 }
 
 test "any row can be deleted but the only one" {

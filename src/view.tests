@@ -108,7 +108,7 @@ test "the climb's scales grow to hold a long, high flight" {
 
 test "the longest table fits any terminal" {
   size = each((80, 20), (81, 23), (300, 90))
-  screen = frame_after("l0\rhjxxxaaaaaa" + "999\rk".repeat(7), size).text()
+  screen = frame_after("l0\rhjxxx999aaaaaa" + "999\rk".repeat(7), size).text()
   expect screen.contains("7  99:54 999s") and screen.count("✗ escapes") == 3
 }
 
@@ -134,7 +134,7 @@ test "the help fits the smallest terminal, and leads back to the table" {
 // Returns the keys that go to this mission and type in this table, all but the last Enter.
 fn keys_for(mission: Mission, rows: [Row]) -> Text {
   "n".repeat(Int(mission))
-    + "xxxxxx"
+    + "xxxxxxhh999"
     + "a".repeat(rows.size - 1)
     + "kkkkkk"
     + rows.map(line => "hh{line.seconds}l{line.tilt}l{line.throttle}").join("j")

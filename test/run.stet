@@ -33,7 +33,7 @@ fn main() {
   wait_for(terminal, edit screen, "best 610 kg")
 
   // A first row of 999 s straight up escapes, so all seven rows are flown to their ends.
-  terminal.add(("xxxh0\rhaaaaaa" + "999\rk".repeat(7)).bytes)
+  terminal.add(("xxxh0\rh999aaaaaa" + "999\rk".repeat(7)).bytes)
   wait_for(terminal, edit screen, "7  99:54 999s")
   terminal.add(" ".bytes)
   wait_for(terminal, edit screen, "Row 2:")
