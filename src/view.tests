@@ -279,8 +279,8 @@ test "every figure on the screen is from the table beside it" (mission: Mission,
   }
 }
 
-fn game_after(keys: Str) -> Game {
-  var app = App(), session = ui.Session.new((80, 24))
+fn game_after(keys: Str, from: Game = Game()) -> Game {
+  var app = App { game: from }, session = ui.Session.new((80, 24))
   session.send_keys(keys, uses_alt: false)
   session.advance(1s)
   _ = render(edit session, edit app)
@@ -317,15 +317,16 @@ const documented_keys: List<(Text, Action)> = [
 ]
 
 test "every key does its own action" {
-  (key, action) =
-    each(documented_keys + List.filled_by(10, digit => ("{digit}", Action.digit(digit))))
+  digits = List.filled_by(10, digit => ("{digit}", Action.digit(digit)))
 
   // In a mission that's won and then spoiled, with a number half typed in a middle cell, no two
   // actions do the same.
-  start = keys_for(:cloud_atlas, solution(:the_eye)) + "\r]kh42"
-  var expected = game_after(start)
-  expected.apply(action)
-  expect game_after(start + key) == expected and expected != game_after(start)
+  start = game_after(keys_for(:cloud_atlas, solution(:the_eye)) + "\r]kh42")
+  for (key, action) in documented_keys + digits {
+    var expected = copy start
+    expected.apply(action)
+    expect game_after(key, from: start) == expected and expected != start
+  }
 }
 
 test "b brings back the best table, and its score stays through a visit to another mission" {
