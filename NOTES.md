@@ -1,11 +1,7 @@
 # Notes
 
 ## Open questions
-- **Should progress be saved?** SPEC.md doesn't ask for it, so the game touches no files. Instead,
-  every mission is open from the start, and quitting prints the player's tables, which give the same
-  flights when they're typed in again.
-- **Should an escape that ends in the air allow for drag?** Verdicts go by gravity alone, so a rocket
-  that's barely at escape speed there "escapes", though the air would slow it. It fails either way.
+None.
 
 ## Rules that must always hold
 1. All three rockets fly exactly the table that I see.
@@ -28,7 +24,8 @@
   100%. A nudge stops at those limits, and a typed number beyond them is refused. A cell shows
   only the first four digits that are typed, without leading zeros.
 - A flight is judged as the table ends, when the engine stops for good. The pictures then show the
-  rocket drifting at the last row's tilt.
+  rocket drifting at the last row's tilt. Verdicts go by gravity alone, even for an escape that ends
+  in the air.
 - Air stress is the dynamic pressure, up to tripled when the nose points across the airflow. Over
   40 kPa, the rocket breaks up.
 - A rocket stays on the pad, burning fuel, until its engine can lift it.
@@ -39,7 +36,7 @@
   can't be split. That's refused with a message, which is the one about the mission's rows if the
   table is also full.
 - A typed number is also entered by going on to another cell, command or the launch. Help and `q`
-  are commands too, but Ctrl-C isn't.
+  are commands too, but Ctrl-C quits at once and drops the number.
 - A refused number is dropped, with a message about the cell's range, and the key that tried to
   enter it does nothing more. Only choosing another cell, and `q` on the "terminal too small"
   screen, still go ahead.
@@ -50,4 +47,5 @@
   its old value.
 - Going on to a mission that has no edits brings the current table along, cut to the rows allowed.
 - On the help page and during a launch, `q` goes back to the table instead of quitting.
+- The game touches no files, and every mission is open from the start.
 - Quitting prints each mission's best table, and its current one if that's different and has edits.

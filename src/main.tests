@@ -50,6 +50,12 @@ test "Ctrl-C isn't a success" {
   expect main() == 130
 }
 
+test "Ctrl-C drops a half-typed number" {
+  run_as_written()
+  Stdin.after(1s, "+7\x03")
+  expect main() == 130 and Stdout.out.contains("  51s 10° 92% | ")
+}
+
 test "the terminal is put back after SIGTERM" {
   run_as_written()  // If the signal were lost, the program would rightly keep running.
   Signals.after(1s, :term)

@@ -34,6 +34,12 @@ test "a dive at escape speed isn't an escape" {
   expect Mission.first_light.verdict(State { phase: :flying, motion, fuel_grams: 0 }) is :falls_back
 }
 
+test "an escape that ends in the air is judged by gravity alone" {
+  // Escape speed at this height is 3,652 m/s, and the air would soon take more than the margin.
+  motion = Motion { height: 20e3, up_speed: 100.0, side_speed: 3655.0 }
+  expect Mission.first_light.verdict(State { phase: :flying, motion, fuel_grams: 0 }) is :escapes
+}
+
 test "every mission can be won above par, within its rows" {
   mission = each(Mission.all)
   rows = solution(mission)
