@@ -1,7 +1,11 @@
 # Notes
 
 ## Open questions
-None.
+1. What should happen if the file is edited while a game is open? For now the game's next save
+   replaces the edit, unless the edit damaged the file. Then saves fail until it's mended or removed.
+2. Should `--save FILE` make FILE's folders? For now it does, as for the usual place.
+3. Should a table that I wrote into the file count as an edit? For now only undo steps do, kept or
+   lost, so `n` replaces such a table in a mission that has none.
 
 ## Rules that must always hold
 1. All three rockets fly exactly the table that I see.
@@ -16,6 +20,12 @@ None.
    and launches nothing.
 9. Whenever `u` undoes something, the table changes.
 10. Adding a row never changes how any rocket's flight ends.
+11. A restart gives back the game I left: the same mission, tables, best scores and last 200 undo
+    steps.
+12. No crash, failed save or second game costs me progress that was saved, and a damaged file is
+    never written over.
+13. Whatever the file holds, I never get a score that its table didn't earn, or a table that its
+    mission doesn't allow.
 
 ## Other rules
 - The planet has a radius of 700 km and doesn't spin. Its air ends at 70 km, and a lowest point of
@@ -46,6 +56,23 @@ None.
 - `u` straight after a typed number enters the number and then undoes it, so the cell goes back to
   its old value.
 - Going on to a mission that has no edits brings the current table along, cut to the rows allowed.
+  A mission that has lost older undo steps counts as edited for good.
 - On the help page and during a launch, `q` goes back to the table instead of quitting.
-- The game touches no files, and every mission is open from the start.
+- A line feed (Ctrl-J) does just what Enter does, on every screen.
+- Every mission is open from the start.
 - Quitting prints each mission's best table, and its current one if that's different and has edits.
+- Every change is saved within a second, and before the game ends or is suspended. Choosing a cell
+  or typing digits isn't a change, and a game with no changes leaves the file as it was.
+- Undo has no limit while I play, so older steps are only lost at a restart. A restart selects row
+  1's time, ends any run of nudges, and has no half-typed number.
+- A missing file is made as the game starts. A variable that's empty counts as not set.
+- A game holds a lock on FILE.lock, which stays there afterward. If FILE is a link, the lock is beside
+  the file that it leads to. If the lock or its folder is removed during play, the next save makes it
+  again, but fails if another game has taken it or saved since.
+- The file's tables are scored in the order that I'd have typed them: the best, the undo steps from
+  the oldest, and then the current one. A tie keeps the earlier table.
+- A file may have over 200 undo steps for a mission. They can all be undone, and the next save keeps
+  the last 200.
+- After a failed save, the screen's top line at the table says "not saved", and the help page says
+  that the last save failed. With `--no-save`, neither mentions saving.
+- If the last try fails, Ctrl-C and signals still end the game with their usual exit codes.
