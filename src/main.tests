@@ -74,3 +74,10 @@ test "Ctrl-H takes back a digit" {
   Stdin.after(2s, "q")
   expect main() == 0 and Stdout.out.contains("  48s 10° 92% | ")
 }
+
+test "a line feed enters a number" {
+  run_as_written()
+  Stdin.after(1s, "45\n8\r")
+  Stdin.after(2s, "q")
+  expect main() == 0 and Stdout.out.contains("  8s 10° 92% | ")
+}

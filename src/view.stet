@@ -135,7 +135,12 @@ fn offer_way_back(edit app: App) {
   for key in [Key.char(' '), Key.escape, Key.enter, Key.char('q')] {
     if ui.is_pressed(key) { app.screen = :editor }
   }
+
+  if is_line_feed_pressed() { app.screen = :editor }
 }
+
+// A line feed arrives as Ctrl-J, and does what Enter does.
+fn is_line_feed_pressed() -> Bool { ui.is_pressed(:char('j'), mods: :ctrl) }
 
 fn launch(edit film: Replay) {
   if not film.is_over() and ui.every("frame", replay.frame_time) { film.advance() }
@@ -149,6 +154,7 @@ fn take_edits(edit game: Game) {
 
   // Some terminals send Backspace as Ctrl-H.
   if ui.is_pressed(:char('h'), mods: :ctrl) { game.apply(:backspace) }
+  if is_line_feed_pressed() { game.apply(:enter) }
 
   for digit in 0..=9 {
     if ui.is_pressed(:char(Char(u8('0' + digit)))) { game.apply(:digit(digit)) }

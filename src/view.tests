@@ -307,6 +307,7 @@ const documented_keys: List<(Text, Action)> = [
   ("\x7f", :backspace),
   ("\x08", :backspace),
   ("\r", :enter),
+  ("\n", :enter),
   ("\x1b", :cancel),
   ("a", :split),
   ("x", :delete),
@@ -453,8 +454,10 @@ test "any command just explains a refused number, and then works as usual" {
 }
 
 test "it makes no difference how my terminal sends a key, whatever I'm doing" {
-  // Backspace is byte 127 or Ctrl-H, and an arrow begins with Esc [ or with Esc O.
+  // Enter is a carriage return or a line feed, Backspace is byte 127 or Ctrl-H, and an arrow begins
+  // with Esc [ or with Esc O.
   (usual, other) = each(
+    ("\r", "\n"),
     ("\x7f", "\x08"),
     ("\x1b[A", "\x1bOA"),
     ("\x1b[B", "\x1bOB"),
