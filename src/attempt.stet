@@ -11,6 +11,9 @@ const opening_rows = [
   Row { seconds: 50, tilt: 90, throttle: 55 },
 ]
 
+// How many of the latest undo steps outlast a restart.
+const saved_steps = 200
+
 pub data Best { fuel: Size, plan: Timetable }
 
 pub type Attempt {
@@ -18,11 +21,17 @@ pub type Attempt {
   pub readonly plan: Timetable,
   pub readonly best: Best? = none,
   past: List<Timetable> = [],
+  // There were undo steps before these, which a restart didn't keep.
+  has_lost_steps: Bool = false,
 }
   // No table has more rows than the mission allows, even after an undo.
   claim @plan.max_rows == @mission.max_rows
   claim every earlier in @past { earlier.max_rows == @mission.max_rows }
   claim every method { @mission == old @mission }
+  // A mission that has lost undo steps counts as edited for good.
+  claim every method {
+    if old @has_lost_steps { @is_edited() and @has_lost_steps }
+  }
   // The best score was earned by the table that's kept with it.
   claim if @best is some(best) {
     best.plan.max_rows == @mission.max_rows and score_of(@mission, best.plan.rows) == best.fuel
@@ -50,14 +59,46 @@ pub spec fn has_scored(mission: Mission, rows: [Row], best: Best?) -> Bool {
   }
 }
 
-pub fn Attempt.new(mission: Mission) -> Attempt {
+pub fn Attempt.new(mission: Mission, rows: [Row] = opening_rows) -> Attempt {
+  require not rows.is_empty()
+
   claim result.mission == mission
 
-  plan = Timetable(opening_rows, mission.max_rows)
+  plan = Timetable(rows, mission.max_rows)
   Attempt { mission, plan, best: score_of(mission, plan.rows).map(fuel => Best { fuel, plan }) }
 }
 
-pub fn Attempt.is_edited(self) -> Bool { not @past.is_empty() }
+// What's saved of an attempt. It has no score, since those only come from flying the tables.
+pub data Work {
+  plan: Timetable,
+  best: Timetable?,
+  // The undo steps, from the oldest.
+  past: List<Timetable>,
+  has_lost_steps: Bool,
+}
+
+pub fn Attempt.work(self) -> Work {
+  Work {
+    plan: @plan,
+    best: @best?.plan,
+    past: @past.last_items(saved_steps),
+    has_lost_steps: @has_lost_steps or @past.size > saved_steps,
+  }
+}
+
+// Enters the best table and then each of the others, as if the player had typed them again.
+pub fn Attempt.resume(mission: Mission, work: Work) -> Attempt {
+  tables = work.past + [work.plan]
+  var attempt = Attempt(mission, (work.best else tables[0]).rows)
+  attempt.has_lost_steps = work.has_lost_steps
+  attempt.set_rows(tables[0].rows)
+  for at in 1..tables.size { _ = attempt.change_to(tables[at].rows) }
+  attempt
+}
+
+pub fn Attempt.can_undo(self) -> Bool { not @past.is_empty() }
+
+pub fn Attempt.is_edited(self) -> Bool { @can_undo() or @has_lost_steps }
 
 // Each undo, however far back, gives a different table from the one that it replaces.
 pub spec fn Attempt.has_no_idle_undo(self) -> Bool {
@@ -106,7 +147,7 @@ pub fn Attempt.change_to(edit self, rows: [Row]) -> Bool {
 
 // Returns false if there's nothing to undo.
 pub fn Attempt.undo(edit self) -> Bool {
-  claim result == not (old @past).is_empty() and result == old @is_edited()
+  claim result == not (old @past).is_empty() and result == old @can_undo()
   claim if result { @past + [@plan] == old @past } else { self == old self }
   claim @best == old @best
 

@@ -40,3 +40,26 @@ test "undo returns to each checkpoint, and keeps the best score" {
   expect attempt.undo() and attempt.plan.rows == opening_rows
   expect not attempt.undo() and attempt.best?.fuel == 938
 }
+
+fn plan_of(rows: [Row]) -> Timetable { Timetable(rows, 7) }
+
+test "any saved table that beats the best becomes the best" {
+  (poor, good) = (plan_of(solution(:the_eye)), plan_of(solution(:first_light)))
+  work = each(
+    Work { plan: good, best: poor, past: [], has_lost_steps: false },
+    Work { plan: good, best: none, past: [poor], has_lost_steps: false },
+    Work { plan: poor, best: poor, past: [poor, good], has_lost_steps: false },
+    Work { plan: poor, best: good, past: [], has_lost_steps: false },
+  )
+  attempt = Attempt.resume(:first_light, work)
+  expect attempt.best == Best { fuel: 938, plan: good }
+  expect attempt.plan == work.plan and attempt.past == work.past
+}
+
+test "a saved table that only ties with the best doesn't replace it" {
+  best = plan_of(solution(:the_eye))
+  var split = copy best
+  split.split(0)
+  work = Work { plan: split, best, past: [], has_lost_steps: false }
+  expect Attempt.resume(:first_light, work).best?.plan == best
+}

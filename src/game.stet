@@ -1,5 +1,5 @@
 // The whole game's state, and what each action does to it. This knows nothing about the screen.
-import ./attempt { Attempt }
+import ./attempt { Attempt, Work }
 import ./flight { fly, later_rows_change_nothing_earlier }
 import ./mission { Mission }
 import ./rocket { Rocket }
@@ -54,6 +54,18 @@ pub spec fn keeps_best_scores(before: [Attempt], after: [Attempt]) -> Bool {
 }
 
 pub fn Game.new() -> Game { Game { attempts: Mission.all.map(each => Attempt(each)) } }
+
+// What's saved of a game: the mission being played, and the work on each mission, in order.
+pub data Progress { mission: Mission, works: List<Work> } where works.size == 5
+
+pub fn Game.progress(self) -> Progress {
+  Progress { mission: @mission, works: @attempts.map(attempt => attempt.work()) }
+}
+
+pub fn Game.resume(progress: Progress) -> Game {
+  attempts = Mission.all.map(each => Attempt.resume(each, progress.works[Int(each)]))
+  Game { attempts, mission: progress.mission }
+}
 
 pub fn Game.attempt(self) -> read Attempt { @attempts[Int(@mission)] }
 
@@ -177,7 +189,7 @@ pub fn Game.apply(edit self, action: Action) {
 
   // An undo changes the table exactly when there's an edit to undo, counting the typed number.
   claim if not is_refused and action is :undo {
-    (@rows() != seen) == (seen != was or old @attempt().is_edited())
+    (@rows() != seen) == (seen != was or old @attempt().can_undo())
   }
 
   // My work on other missions is left alone. Only one with no edits takes the table along.
@@ -260,7 +272,7 @@ fn Game.delete(edit self) {
 
 fn Game.undo(edit self) {
   claim stays_in_mission(old self, self) and @typed == old @typed
-  claim (@rows() != old @rows()) == old @attempt().is_edited()
+  claim (@rows() != old @rows()) == old @attempt().can_undo()
 
   edit current = @attempts[Int(@mission)]
   if not current.undo() { @notice = "There's nothing to undo." }

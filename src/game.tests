@@ -156,13 +156,59 @@ test "adding a row changes no second of any flight, however short the row is" {
   expect Rocket.all.all(rocket => now.of(rocket).track() == was.of(rocket).track())
 }
 
+fn restarted(game: Game) -> Game { Game.resume(game.progress()) }
+
+test "a restart gives back my work, at row 1's time and with nothing typed" (
+  actions: [Action; 12],
+) {
+  var game = playing(:first_light, solution(:storm_watch))
+  for action in actions { game.apply(action) }
+  expect restarted(game) == Game { attempts: game.attempts, mission: game.mission }
+}
+
+// Returns a game whose second mission has had this many edits, which leave row 1 at 101 s and up.
+fn after_edits(count: Size) -> Game {
+  var game = after([:next_mission])
+  for seconds in 101..101 + count {
+    for digit in "{seconds}".bytes { game.apply(:digit(digit - '0')) }
+    game.apply(:enter)
+  }
+
+  game
+}
+
+test "a restart keeps 200 undo steps, and a mission that had more stays edited" {
+  (count, oldest) = each((199, 50), (200, 50), (201, 101), (250, 150))
+  var game = restarted(after_edits(count))
+  for _ in 0..min(count, 200) { game.apply(:undo) }
+  expect game.rows()[0].seconds == oldest and game.notice.is_empty()
+  game.apply(:undo)
+  expect game.notice == "There's nothing to undo."
+
+  game = restarted(game)
+  for action in [Action.previous_mission, :nudge(1), :next_mission] { game.apply(action) }
+  expect game.rows()[0].seconds == if count > 200 { oldest } else { 51 }
+}
+
+test "undo has no limit while I play, and steps that I've undone aren't lost ones" {
+  var game = after_edits(250)
+  for _ in 0..250 { game.apply(:undo) }
+  expect restarted(game).attempts == Game().attempts
+}
+
 // A plain model of the rules in NOTES.md. It shares only the scoring with the game.
 type Cells = List<List<Int>>
 
-data Work { cells: Cells, past: List<Cells> = [], best_fuel: Int? = none, best_cells: Cells = [] }
+data ModelWork {
+  cells: Cells,
+  past: List<Cells> = [],
+  best_fuel: Int? = none,
+  best_cells: Cells = [],
+  has_lost_steps: Bool = false,
+}
 
 data Model {
-  works: List<Work>,
+  works: List<ModelWork>,
   mission: Int = 0,
   row: Int = 0,
   column: Int = 0,
@@ -200,6 +246,17 @@ fn Model.with_cell(self, value: Int) -> Cells {
 fn Model.end_nudges(edit self) {
   if @before_nudges.take() is some(before) and before != @cells() {
     @works[@mission].past.push(before)
+  }
+}
+
+fn Model.restart(edit self) {
+  @end_nudges()
+  (@row, @column, @digits) = (0, 0, [])
+  for edit work in @works {
+    while work.past.size > 200 {
+      _ = work.past.remove(0)
+      work.has_lost_steps = true
+    }
   }
 }
 
@@ -244,7 +301,9 @@ fn Model.apply(edit self, action: Action) {
     }
     :next_mission => if @mission < 4 {
       @mission += 1
-      if @works[@mission].past.is_empty() { @show(cells.first_items(7 - @mission)) }
+      if @works[@mission].past.is_empty() and not @works[@mission].has_lost_steps {
+        @show(cells.first_items(7 - @mission))
+      }
     }
     :previous_mission => @mission = max(@mission - 1, 0)
   }
@@ -282,7 +341,7 @@ test "the game agrees with a plain model, in every mission's table and best scor
   start = each(copy Game().rows(), solution(:storm_watch), solution(:the_eye))
   var game = playing(:first_light, start), rng = random.new(seed)
   var model = Model {
-    works: Game().attempts.map(attempt => Work { cells: cells_of(attempt.plan.rows) }),
+    works: Game().attempts.map(attempt => ModelWork { cells: cells_of(attempt.plan.rows) }),
   }
 
   model.show(cells_of(start))
@@ -290,6 +349,11 @@ test "the game agrees with a plain model, in every mission's table and best scor
     action = model_actions[rng.below(model_actions.size)]
     game.apply(action)
     model.apply(action)
+    if rng.below(20) == 0 {
+      game = restarted(game)
+      model.restart()
+    }
+
     expect (Int(game.mission), game.row, Int(game.field))
       == (model.mission, model.row, model.column)
     expect game.typed == model.digits.map(digit => "{digit}").join("")
