@@ -22,6 +22,6 @@ pub fn summarize(attempts: [Attempt]) -> List<Text> {
   lines
 }
 
-fn on_one_line(rows: [Row]) -> Text {
+pub fn on_one_line(rows: [Row]) -> Text {
   "  " + rows.map(row => "{row.seconds}s {row.tilt}° {row.throttle}%").join(" | ")
 }
