@@ -1,44 +1,97 @@
 // orbit
 //
-// Runs the game on the terminal until the player quits.
+// Runs the game on the terminal until the player quits, and keeps their progress.
 import cli
 import io
 import screen_io { ScreenIo }
+import settings
+import system
+import tasks
 import terminal
 import extra/term_ui as ui
+import ./game { Game }
+import ./save_file { Place, Problem }
 import ./summary
 import ./view { App }
 
 // One Table to Orbit: a game in which one table of settings has to launch three rockets.
-data Options is cli.Cli {}
+data Options {
+  save: cli.File?,  // keep progress in this file
+  no_save: Bool,    // play without reading or saving any progress
+} where not no_save or save is none, "--no-save can't be given with --save"
+
+Options is cli.Cli { save as "--save FILE" }
 
 // How long the program has to finish after a signal such as SIGTERM.
 const time_to_stop = 5s
 
-// Takes over the terminal, runs the view until it ends, and then puts the terminal back.
-fn run_on_screen(edit app: App) -> ui.Ending {
-  (ending, received) = terminal.full_screen(time_to_stop, screen => with ScreenIo = screen.io() {
-    options = ui.Options { uses_mouse: false, uses_alt: false }
-    ui.run(edit app, options, (edit draft, edit provider) => with ui.View = edit provider {
+const view_options = ui.Options { uses_mouse: false, uses_alt: false }
+
+fn run_view(edit app: App, screen: terminal.Screen) -> ui.Ending {
+  with ScreenIo = screen.io() {
+    ui.run(edit app, view_options, (edit draft, edit provider) => with ui.View = edit provider {
       view.show(edit draft)
     })
-  })
-
-  // If a signal stopped the program, it exits by that signal once main has returned.
-  if received is some(signal) { Signals.exit_with_signal(signal) }
-  ending
+  }
 }
 
-fn main() -> u8 {
-  _ = cli.read<Options>("orbit") catch e { return cli.report(e) }
-  var app = App()
-  ending = run_on_screen(edit app) catch e {
+// Returns none if nothing says where to keep progress.
+fn find_place(options: Options) -> Place? {
+  if options.save is some(file) {
+    return Place { folder: "{file.setting().parent_folder()}", file: file.path() }
+  }
+
+  folder = try (settings.path("XDG_STATE_HOME/orbit") else settings.path("HOME/.local/state/orbit"))
+  Place { folder, file: "{folder}/progress" }
+}
+
+fn report(place: Place, problem: Problem) -> u8 {
+  io.report(1, "orbit: {system.unquoted_line("{place.file.display()}: {problem.reason}")}")
+}
+
+// Runs `on_screen` with the terminal taken over, prints the tables, and returns the exit code.
+fn play(take game: Game, on_screen: fn(edit App, terminal.Screen) -> ui.Ending) -> u8 {
+  var app = App(game)
+  (ending, received) = terminal.full_screen(
+    time_to_stop,
+    screen => on_screen(edit app, screen),
+  ) catch e {
     return io.report(1, "orbit: can't use the terminal: {e}")
   }
 
+  // If a signal stopped the program, it exits by that signal once main has returned.
+  if received is some(signal) { Signals.exit_with_signal(signal) }
   for line in summary.summarize(app.game.attempts) { Console.print(line) }
   match ending {
     :quit => 0
     :interrupted => 130  // as a shell reports Ctrl-C
   }
+}
+
+fn play_and_save(place: Place) -> u8 {
+  var (file, game) = save_file.open(place) catch problem { return report(place, problem) }
+  var failure: Problem? = none
+  exit_code = play(game, (edit app, screen) => {
+    ending = run_view(edit app, screen)
+
+    // Saving before the terminal is put back keeps a second Ctrl-C from cutting it short.
+    if app.game.progress() != game.progress() {
+      tasks.uncanceled(forever, () => file.save(app.game.progress())) catch e { failure = e }
+    }
+
+    ending
+  })
+
+  if failure is some(problem) { max(exit_code, report(place, problem)) } else { exit_code }
+}
+
+fn main() -> u8 {
+  options = cli.read<Options>("orbit") catch e { return cli.report(e) }
+  if options.no_save { return play(Game(), run_view) }
+
+  place = find_place(options) else return io.report(
+    1,
+    "orbit: neither XDG_STATE_HOME nor HOME is set, so give --save FILE or --no-save",
+  )
+  play_and_save(place)
 }

@@ -1,9 +1,10 @@
 // These tests run the real main on a fake terminal. Time is simulated, so waiting takes no time.
 import sockets { FakeSignals }
-import system { FakeEnv, FakeLog, FakeStdin, FakeStdout }
+import system { FakeDisk, FakeEnv, FakeLog, FakeStdin, FakeStdout }
 import unix { FakeTerminal }
 
-with Env = FakeEnv.new(),
+with Env = FakeEnv { vars: Map.of_pairs([("HOME", "/home/me")]) },
+  Fs, Disk, FileInfo, FileControl = FakeDisk.new(),
   Log = FakeLog.new(),
   Signals = FakeSignals.new(),
   Stdin = FakeStdin { input: [], stays_open: true },
@@ -80,4 +81,23 @@ test "a line feed enters a number" {
   Stdin.after(1s, "45\n8\r")
   Stdin.after(2s, "q")
   expect main() == 0 and Stdout.out.contains("  8s 10° 92% | ")
+}
+
+test "with nowhere to save, it says which options there are" {
+  Env.vars.clear()
+  expect main() == 1 and Log.lines.size == 1
+  expect Log.lines[0].contains("--save") and Log.lines[0].contains("--no-save")
+}
+
+test "--no-save needs no home, and touches no file" {
+  run_as_written()
+  if each(false, true) { Env.vars.clear() }
+  Env.arguments = ["--no-save"]
+  Stdin.after(1s, "+q")
+  expect main() == 0 and Stdout.out.contains("  51s 10° 92% | ") and Fs.changes_tried == 0
+}
+
+test "--no-save with another option is a usage error" {
+  Env.arguments = ["--no-save", "--save=mine"]
+  expect main() == 2 and Fs.changes_tried == 0
 }

@@ -1,4 +1,4 @@
-// What's printed when the game ends. Nothing is saved, so this is the player's record.
+// What's printed when the game ends.
 import ./attempt { Attempt }
 import ./timetable { Row }
 

@@ -49,7 +49,7 @@ pub type App { pub readonly game: Game, screen: Screen = :editor }
     @game.typed.is_empty() and film.is_of(@game.mission, @game.rows())
   }
 
-pub fn App.new() -> App { App { game: Game() } }
+pub fn App.new(take game: Game = Game()) -> App { App { game } }
 
 // This runs again after every key or timer, so change the state only inside a handler, such as
 // `if ui.is_pressed(…)` or `if ui.every(…)`.

@@ -1,0 +1,178 @@
+// These tests play one game after another, with the real main, on a simulated machine.
+import extra/tui
+import server/scenarios { CommandResult, HostProcess, read_file, run_command, wait, write_file }
+import ./main as orbit
+
+with scenarios
+
+fn on_machine(scene: fn()) {
+  scenarios.run(orbit.main, autostart: false, settings: ["HOME=/home/me"], scene)
+}
+
+const usual_file = "/home/me/.local/state/orbit/progress"
+const win = "ll90jjj59\r"
+const opening_table = "50s 10° 92% | 60s 40° 80% | 120s 90° 0% | 50s 90° 55%"
+const winning_table = "50s 10° 90% | 60s 40° 80% | 120s 90° 0% | 50s 90° 59%"
+
+fn start_game(arguments: Str = "") -> HostProcess {
+  running = scenarios.start_command(arguments, has_terminal: true)
+  wait(100ms)
+  running
+}
+
+fn press(running: HostProcess, keys: Str) {
+  running.type_text(keys)
+  wait(100ms)
+}
+
+fn screen(running: HostProcess) -> Text {
+  var pane = tui.Pane.new(80, 24, 0)
+  _ = pane.push(running.terminal_output().bytes)
+  pane.frame(0).text()
+}
+
+fn top_line(running: HostProcess) -> Text { screen(running).cut('\n').0 }
+
+// Reads the table off the screen, and returns it as quitting would print it.
+fn shown_table(running: HostProcess) -> Text {
+  lines = screen(running).lines().filter(line => line.contains("%│")).map(line => "{line}")
+  lines.map(line => line.cut_text("│").0.words().list()[2..].join(" ")).join(" | ")
+}
+
+fn play_and_quit(keys: Str, arguments: Str = "") {
+  running = start_game(arguments)
+  press(running, "{keys}q")
+  expect running.wait_for_exit(1s) == 0
+}
+
+fn saved_text() -> Text { read_file(usual_file) else panic("there's a saved game") }
+
+test "a restart gives back my table, my best and my undo steps" {
+  on_machine(() => {
+    play_and_quit("{win}+")
+    again = start_game()
+    expect shown_table(again) == winning_table.replace("59%", "60%")
+    expect screen(again).contains("580 kg left") and top_line(again).contains("best 610 kg")
+    press(again, "u")
+    expect shown_table(again) == winning_table
+    press(again, "uu")
+    expect shown_table(again) == opening_table and not screen(again).contains("nothing to undo")
+    press(again, "u")
+    expect screen(again).contains("There's nothing to undo.")
+    press(again, "b")
+    expect shown_table(again) == winning_table
+  })
+}
+
+test "after Ctrl-C I'm back in the same mission, which keeps its edits" {
+  on_machine(() => {
+    first = start_game()
+    press(first, "nj45\n\x03")
+    expect first.wait_for_exit(1s) == 130
+    again = start_game()
+    edited = opening_table.replace("60s", "45s")
+    expect top_line(again).starts_with("Mission 2") and shown_table(again) == edited
+    press(again, "+")
+    expect shown_table(again).starts_with("51s 10° 92% | 45s")
+    press(again, "up{win}n")
+    expect top_line(again).starts_with("Mission 2") and shown_table(again) == edited
+  })
+}
+
+test "a restart ends a run of nudges, and keeps a best score from on the way" {
+  on_machine(() => {
+    play_and_quit("ll90jjj++++----kkkhh+")
+    again = start_game()
+    left = "51s 10° 90% | 60s 40° 80% | 120s 90° 0% | 50s 90° 55%"
+    expect shown_table(again) == left and top_line(again).contains("best 610 kg")
+    press(again, "+u")
+    expect shown_table(again) == left
+    press(again, "u")
+    expect shown_table(again).starts_with("50s 10° 90%")
+  })
+}
+
+test "a mission that has lost undo steps is never replaced" {
+  on_machine(() => {
+    play_and_quit("n" + List.filled_by(250, at => "{101 + at}\r").join(""))
+    second = start_game()
+    press(second, "u".repeat(200))
+    expect shown_table(second).starts_with("150s") and not screen(second).contains("nothing to")
+    press(second, "u")
+    expect screen(second).contains("There's nothing to undo.")
+    press(second, "pn")
+    expect shown_table(second).starts_with("150s")
+    press(second, "q")
+    third = start_game()
+    press(third, "pn")
+    expect top_line(third).starts_with("Mission 2") and shown_table(third).starts_with("150s")
+  })
+}
+
+test "a signal or a closed terminal saves what I've just done" {
+  on_machine(() => {
+    first = start_game()
+    first.type_text("{win}x7")
+    wait(1ms)
+    match each(0..3) {
+      0 => first.signal(:term)
+      1 => first.signal(:hup)
+      else => first.close_input()
+    }
+
+    expect first.wait_for_exit(1s) is not none
+    expect shown_table(start_game()) == "50s 10° 90% | 60s 40° 80% | 120s 90° 0%"
+  })
+}
+
+test "scores come from flying the file's tables" {
+  on_machine(() => {
+    play_and_quit(win)
+    write_file(usual_file, saved_text().replace("59%", "60%"))
+    expect top_line(start_game()).contains("best 580 kg")
+  })
+}
+
+test "a damaged file is refused, and left as it was" {
+  on_machine(() => {
+    play_and_quit(win)
+    (was, now, reason) = each(
+      ("59%", "58%", "line 8: this best table doesn't win its mission"),
+      ("59%", "101%", "line 6: throttle goes from 0 to 100"),
+      ("End\n", "", "line 27: the file is cut short after this line"),
+    )
+    damaged = saved_text().replace(was, now)
+    write_file(usual_file, damaged)
+    expect run_command("")
+      == CommandResult { exit_code: 1, stderr: "orbit: {usual_file}: {reason}\n" }
+    expect saved_text() == damaged
+  })
+}
+
+test "a second game on the same file is refused, until the first has ended" {
+  on_machine(() => {
+    first = start_game()
+    press(first, win)
+    expect run_command(each("", "--save {usual_file}")) == CommandResult {
+      exit_code: 1,
+      stderr: "orbit: {usual_file}: it's in use by another game\n",
+    }
+
+    press(first, "q")
+    expect shown_table(start_game()) == winning_table
+  })
+}
+
+test "--save comes before XDG_STATE_HOME, which comes before HOME" {
+  on_machine(() => {
+    (arguments, file) = each(
+      ("XDG_STATE_HOME=/state --save mine", "mine"),
+      ("--save new/folder/mine", "new/folder/mine"),
+      ("XDG_STATE_HOME=/state", "/state/orbit/progress"),
+      ("XDG_STATE_HOME=", usual_file),
+    )
+    play_and_quit(win, arguments)
+    expect read_file(file)?.contains(winning_table) == true
+    expect scenarios.count_files_containing("Mission 1") == 1
+  })
+}
