@@ -9,6 +9,7 @@ import system
 import tasks
 import terminal
 import extra/term_ui as ui
+import ./autosave { Autosave, Outbox }
 import ./game { Game }
 import ./save_file { Place, Problem }
 import ./summary
@@ -35,6 +36,16 @@ fn run_view(edit app: App, screen: terminal.Screen) -> ui.Ending {
   }
 }
 
+fn run_view_with_autosave(edit app: App, screen: terminal.Screen) -> ui.Ending {
+  options = ui.Options { ..view_options, redraw_on: autosave.tried }
+  with ScreenIo = screen.io() {
+    ui.run(edit app, options, (edit draft, edit provider) => with ui.View = edit provider {
+      view.show(edit draft)
+      Autosave.offer(draft.game.progress())
+    })
+  }
+}
+
 // Returns none if nothing says where to keep progress.
 fn find_place(options: Options) -> Place? {
   if options.save is some(file) {
@@ -45,8 +56,8 @@ fn find_place(options: Options) -> Place? {
   Place { folder, file: "{folder}/progress" }
 }
 
-fn report(place: Place, problem: Problem) -> u8 {
-  io.report(1, "orbit: {system.unquoted_line("{place.file.display()}: {problem.reason}")}")
+fn report(place: Place, problem: Problem, exit_code: u8 = 1) -> u8 {
+  io.report(exit_code, "orbit: {system.unquoted_line("{place.file.display()}: {problem.reason}")}")
 }
 
 // Runs `on_screen` with the terminal taken over, prints the tables, and returns the exit code.
@@ -70,19 +81,22 @@ fn play(take game: Game, on_screen: fn(edit App, terminal.Screen) -> ui.Ending) 
 
 fn play_and_save(place: Place) -> u8 {
   var (file, game) = save_file.open(place) catch problem { return report(place, problem) }
-  var failure: Problem? = none
-  exit_code = play(game, (edit app, screen) => {
-    ending = run_view(edit app, screen)
+  with Autosave = Outbox(game.progress()) {
+    exit_code = play(game, (edit app, screen) => {
+      ending = tasks.cancel_when_with(
+        edit file,
+        () => run_view_with_autosave(edit app, screen),
+        (edit lent) => autosave.keep_saving(edit lent),
+      )
 
-    // Saving before the terminal is put back keeps a second Ctrl-C from cutting it short.
-    if app.game.progress() != game.progress() {
-      tasks.uncanceled(forever, () => file.save(app.game.progress())) catch e { failure = e }
-    }
+      // Saving before the terminal is put back keeps a second Ctrl-C from cutting it short.
+      autosave.save_on_leaving(edit file, app.game.progress())
+      ending
+    })
 
-    ending
-  })
-
-  if failure is some(problem) { max(exit_code, report(place, problem)) } else { exit_code }
+    problem = Autosave.problem() else return exit_code
+    report(place, problem, exit_code: if exit_code == 0 { 1 } else { exit_code })
+  }
 }
 
 fn main() -> u8 {

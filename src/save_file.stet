@@ -1,6 +1,8 @@
 // The file that progress is kept in. Only this module touches the disk.
+import cores
 import file_details
 import io
+import tasks
 import ./game { Game, Progress }
 import ./save_text { Damage }
 
@@ -74,24 +76,36 @@ pub fn open(named: Place) -> (SaveFile, Game) {
 }
 
 pub fn SaveFile.save(edit self, progress: Progress) {
-  if not @lock.is_in_place() { @lock_again() }
+  if not off_core(() => @lock.is_in_place()) { @lock = off_core(() => @lock_again()) }
+  @contents = off_core(() => @write(progress))
+}
 
+// Lets other tasks run while the disk works. The work is never abandoned, since a save could then
+// land after a later one.
+fn off_core<R: Owned>(work: concurrent fn() -> R fails Problem) -> R {
+  tasks.uncanceled(forever, () => cores.without_blocking(work)) catch cores.Interrupted(_) {
+    panic("nothing can cancel it")
+  }
+}
+
+// Returns what it wrote.
+fn SaveFile.write(self, progress: Progress) -> List<u8> {
   // The player may have edited the file since.
   found = read(@place.file) else []
   if found != @contents { _ = parse(found) }
 
   contents = save_text.write(progress).into_bytes()
   io.save(@place.file, contents) catch e { fail Problem { reason: "can't write it: {e.reason}" } }
-  @contents = contents
+  contents
 }
 
 // Another game may have played while there was no lock, and then the file is left to it.
-fn SaveFile.lock_again(edit self) {
+fn SaveFile.lock_again(self) -> Lock {
   lock = Lock(@place)
   found = read(@place.file) else []
   if not found.is_empty() and found != @contents {
     fail Problem { reason: "another game has saved it since" }
   }
 
-  @lock = lock
+  lock
 }

@@ -1,6 +1,8 @@
 // These tests play one game after another, with the real main, on a simulated machine.
 import extra/tui
-import server/scenarios { CommandResult, HostProcess, read_file, run_command, wait, write_file }
+import server/scenarios {
+  CommandResult, HostProcess, read_file, run_command, set_disk_fault, wait, write_file,
+}
 import ./main as orbit
 
 with scenarios
@@ -175,4 +177,86 @@ test "--save comes before XDG_STATE_HOME, which comes before HOME" {
     expect read_file(file)?.contains(winning_table) == true
     expect scenarios.count_files_containing("Mission 1") == 1
   })
+}
+
+test "a game that's killed has saved all but a half-typed number, and doesn't block the next" {
+  on_machine(() => {
+    first = start_game()
+    first.type_text("{win}7")
+    wait(1s)
+    if each(false, true) { first.signal(:kill) } else { scenarios.power_loss() }
+    wait(1s)
+    again = start_game()
+    expect shown_table(again) == winning_table and top_line(again).contains("best 610 kg")
+
+    saved = saved_text()
+    other = start_game(each("--no-save", "--save new"))
+    expect shown_table(other) == opening_table and not top_line(other).contains("best")
+    press(other, "+q")
+    expect other.wait_for_exit(1s) == 0 and saved_text() == saved
+  })
+}
+
+test "each change is saved within a second, however steadily I type and on whatever screen" {
+  on_machine(() => {
+    running = start_game()
+    for _ in 0..40 {
+      running.type_text("+")
+      wait(50ms)
+    }
+
+    expect any seconds in 70..=90 { saved_text().contains("Table\n  {seconds}s") }
+    running.type_text("n" + each("", "?", " "))
+    wait(1s)
+    expect saved_text().contains("Playing mission 2") and saved_text().contains("Table\n  90s")
+  })
+}
+
+test "keys don't wait for a disk that has hung" {
+  on_machine(() => {
+    running = start_game()
+    set_disk_fault(:stalled("/home/me"))
+    for _ in 0..3 { press(running, "+") }
+    expect shown_table(running).starts_with("53s")
+    set_disk_fault(:ok)
+    wait(1s)
+    expect saved_text().contains("Table\n  53s")
+  })
+}
+
+test "a game with no changes leaves my file as I wrote it" {
+  on_machine(() => {
+    play_and_quit(win)
+    mine = saved_text().replace("\n\n", "\n")
+    write_file(usual_file, mine)
+    play_and_quit("jl7\x7f? ")
+    expect saved_text() == mine
+  })
+}
+
+test "whatever fails while I play, the next game is the one that I'd saved or a later one" {
+  on_machine(() => {
+    play_and_quit(win)
+    exit_code = simulate(() => {
+      running = start_game()
+      press(running, "+")
+      press(running, "l+q")
+      running.wait_for_exit(1h)
+    })
+
+    next = shown_table(start_game())
+    tables = ["50s 10°", "51s 10°", "51s 11°"].map(row => winning_table.replace("50s 10°", row))
+    expect if exit_code == 0 { next == tables[2] } else { tables.has(next) }
+  })
+}
+
+test "of two games that start together, one plays and the other is refused" {
+  on_machine(() => simulate(only: [], () => {
+    both = [0, 1].map(_ => scenarios.start_command("", has_terminal: true))
+    wait(1m)
+    expect both.count(running => running.exit_code() == 1) == 1
+    for running in both { running.type_text("+q") }
+    wait(1m)
+    expect saved_text().contains("Table\n  51s")
+  }))
 }
