@@ -11,6 +11,8 @@ const offered = tasks.Notify.new()
 // This is woken whenever a save has succeeded or failed.
 pub const tried = tasks.Notify.new()
 
+pub type Saving = off | working | failing
+
 pub shared port Autosave = Outbox { offer, next, finish, is_idle, problem }
 
 pub type Outbox {
@@ -45,6 +47,10 @@ fn Outbox.finish(edit self, take failure: Problem?) {
 fn Outbox.is_idle(self) -> Bool { not @is_waiting and not @is_saving }
 
 pub fn Outbox.problem(self) -> Problem? { @failure }
+
+pub fn status() -> Saving {
+  if Autosave.problem() is none { :working } else { :failing }
+}
 
 // Saves what's offered, until it's canceled.
 pub fn keep_saving(edit file: SaveFile) {

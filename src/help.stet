@@ -1,5 +1,6 @@
 // The page that explains the game.
 import extra/term_ui as ui
+import ./autosave { Saving }
 import ./display { strong }
 
 const rules = """
@@ -28,10 +29,17 @@ const keys = [
   ("n p", "next or previous mission"),
 ]
 
-pub fn show() {
+table saving_note(saving: Saving) -> Str {
+  :off     => ""
+  :working => "Your progress is saved as you play, so you can quit and pick it up later."
+  :failing => "The last save failed. The game tries again at each change, and as you leave."
+}
+
+pub fn show(saving: Saving) {
   ui.label("One Table to Orbit", style: strong)
   ui.label("")
   for line in rules.lines() { ui.label(line) }
+  if saving is not :off { ui.label(saving_note(saving)) }
   ui.label("")
   for pair in keys.chunks(2) {
     ui.row(() => {

@@ -40,7 +40,7 @@ fn run_view_with_autosave(edit app: App, screen: terminal.Screen) -> ui.Ending {
   options = ui.Options { ..view_options, redraw_on: autosave.tried }
   with ScreenIo = screen.io() {
     ui.run(edit app, options, (edit draft, edit provider) => with ui.View = edit provider {
-      view.show(edit draft)
+      view.show(edit draft, autosave.status())
       Autosave.offer(draft.game.progress())
     })
   }

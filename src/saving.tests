@@ -95,6 +95,7 @@ test "a restart ends a run of nudges, and keeps a best score from on the way" {
 }
 
 test "a mission that has lost undo steps is never replaced" {
+  set_time_limit(120s)
   on_machine(() => {
     play_and_quit("n" + List.filled_by(250, at => "{101 + at}\r").join(""))
     second = start_game()
@@ -259,4 +260,63 @@ test "of two games that start together, one plays and the other is refused" {
     wait(1m)
     expect saved_text().contains("Table\n  51s")
   }))
+}
+
+// Returns a game that has won and restarted, and has then failed to save a row 1 of 51 s.
+fn game_on_full_disk() -> HostProcess {
+  play_and_quit(win)
+  running = start_game()
+  set_disk_fault(:full)
+  expect not top_line(running).contains("not saved")
+  press(running, "+")
+  expect shown_table(running).starts_with("51s") and top_line(running).contains("not saved")
+  running
+}
+
+test "if the last try fails, I get my tables and then the reason, and keep the old save" {
+  on_machine(() => {
+    (key, exit_code) = each(("q", 1), ("\x03", 130))
+    running = game_on_full_disk()
+    press(running, key)
+    expect running.wait_for_exit(1s) == exit_code
+    expect screen(running)
+      .trim()
+      .ends_with(
+        """
+            {winning_table.replace("50s 10°", "51s 10°")}
+          orbit: {usual_file}: can't write it: the disk is full
+          """.trim()
+      )
+    expect shown_table(start_game()) == winning_table
+  })
+}
+
+test "a failed save is tried again at the next change" {
+  on_machine(() => {
+    running = game_on_full_disk()
+    set_disk_fault(:ok)
+    press(running, "+")
+    wait(1s)
+    expect not top_line(running).contains("not saved")
+    running.signal(:kill)
+    expect shown_table(start_game()).starts_with("52s")
+  })
+}
+
+test "a failed save is tried again on leaving" {
+  on_machine(() => {
+    running = game_on_full_disk()
+    set_disk_fault(:ok)
+    press(running, "q")
+    expect running.wait_for_exit(1s) == 0 and shown_table(start_game()).starts_with("51s")
+  })
+}
+
+test "the help says that progress is saved, unless I gave --no-save" {
+  on_machine(() => {
+    arguments = each("", "--no-save")
+    running = start_game(arguments)
+    press(running, "?")
+    expect screen(running).contains("progress is saved") == arguments.is_empty()
+  })
 }

@@ -2,6 +2,7 @@
 import extra/term_ui as ui
 import extra/tui { Key, Run }
 import ./advice
+import ./autosave { Saving }
 import ./charts
 import ./display { muted, strong }
 import ./flight
@@ -53,7 +54,7 @@ pub fn App.new(take game: Game = Game()) -> App { App { game } }
 
 // This runs again after every key or timer, so change the state only inside a handler, such as
 // `if ui.is_pressed(…)` or `if ui.every(…)`.
-pub fn show(edit app: App) {
+pub fn show(edit app: App, saving: Saving = :off) {
   // No key lowers a best score.
   claim keeps_best_scores(old app.game.attempts, app.game.attempts)
 
@@ -72,22 +73,22 @@ pub fn show(edit app: App) {
         ui.quit()
       }
     } else {
-      screen(edit app)
+      screen(edit app, saving)
     }
   })
 }
 
-fn screen(edit app: App) {
+fn screen(edit app: App, saving: Saving) {
   claim keeps_best_scores(old app.game.attempts, app.game.attempts)
 
   match edit app.screen {
     :editor => {
       take_edits(edit app.game)
-      editor(app.game)
+      editor(app.game, saving)
       offer_ways_out(edit app)
     }
     :help => {
-      help.show()
+      help.show(saving)
       offer_way_back(edit app)
     }
     :launch(film) => {
@@ -161,7 +162,7 @@ fn take_edits(edit game: Game) {
   }
 }
 
-fn editor(game: Game) {
+fn editor(game: Game, saving: Saving) {
   // Only the table that I see is flown, and only the mission that I'm playing judges it.
   claim before flight.fly(_, rows) { rows == game.rows() }
   claim before flight.fly_row(_, _, row) { flight.is_unsteered(row, game.rows()) }
@@ -170,7 +171,7 @@ fn editor(game: Game) {
 
   // Flying is quick enough to do for every frame, so what's shown can't be out of date.
   fleet = fly_all(game.rows())
-  heading(game)
+  heading(game, saving)
   ui.canvas((edit frame) => charts.draw(edit frame, game, fleet))
   ui.canvas(height: :fixed(sheet.height(game.rows().size)), (edit frame) => {
     sheet.draw(edit frame, game, fleet)
@@ -189,10 +190,11 @@ fn editor(game: Game) {
   ])
 }
 
-fn heading(game: Game) {
+fn heading(game: Game, saving: Saving) {
   mission = game.mission
   ui.row(() => {
     ui.label("Mission {Int(mission) + 1} of {Mission.all.size}: {mission.title}", style: strong)
+    if saving is :failing { ui.label("  not saved", style: display.bad) }
     ui.spacer()
     ui.label(if game.attempt().best is some(best) { "best {best.fuel} kg, " } else { "" })
     ui.label("par {mission.par} kg", style: muted)

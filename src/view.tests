@@ -131,6 +131,29 @@ test "the help fits the smallest terminal, and leads back to the table" {
   expect game_after("?" + each("\x1b", "\r", "q") + "x").rows().size == 3
 }
 
+// Returns the smallest screen after these keys are typed.
+fn screen_while(saving: Saving, keys: Str) -> Text {
+  var app = App(), session = ui.Session.new((80, 20))
+  session.send_keys(keys)
+  session.render((edit provider) => with ui.View = edit provider { show(edit app, saving) }).text()
+}
+
+test "the help says that progress is saved only if it is, and still fits" {
+  saving = each(Saving.all)
+  screen = screen_while(saving, "?")
+  expect screen.contains("progress is saved") == (saving is :working)
+  expect screen.contains("The last save failed.") == (saving is :failing)
+  expect screen.contains("next or previous mission") and screen.contains("back to the table")
+  expect screen.starts_with("One Table to Orbit") and not screen.contains("…")
+}
+
+test "the top line says not saved only while saves fail, and the longest one still fits" {
+  keys = keys_for(:the_eye, solution(:the_eye)) + "\r"
+  expect screen_while(:failing, keys).lines()[0]
+    == "Mission 5 of 5: Eye of the Storm  not saved              best 376 kg, par 300 kg"
+  expect not screen_while(each(Saving.off, Saving.working), keys).contains("saved")
+}
+
 // Returns the keys that go to this mission and type in this table, all but the last Enter.
 fn keys_for(mission: Mission, rows: [Row]) -> Text {
   "n".repeat(Int(mission))
