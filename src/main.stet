@@ -19,7 +19,10 @@ import ./view { App }
 data Options {
   save: cli.File?,  // keep progress in this file
   no_save: Bool,    // play without reading or saving any progress
-} where not no_save or save is none, "--no-save can't be given with --save"
+  scores: Bool,     // print the saved game's scores and tables, without playing
+}
+  where not no_save or save is none and not scores,
+    "--no-save can't be given with --save or --scores"
 
 Options is cli.Cli { save as "--save FILE" }
 
@@ -60,6 +63,16 @@ fn report(place: Place, problem: Problem, exit_code: u8 = 1) -> u8 {
   io.report(exit_code, "orbit: {system.unquoted_line("{place.file.display()}: {problem.reason}")}")
 }
 
+fn print_summary(game: Game) {
+  for line in summary.summarize(game.attempts) { Console.print(line) }
+}
+
+fn print_scores(place: Place) -> u8 {
+  progress = save_file.load(place.file) catch problem { return report(place, problem) }
+  if progress is some(saved) { print_summary(Game.resume(saved)) }
+  0
+}
+
 // Runs `on_screen` with the terminal taken over, prints the tables, and returns the exit code.
 fn play(take game: Game, on_screen: fn(edit App, terminal.Screen) -> ui.Ending) -> u8 {
   var app = App(game)
@@ -72,7 +85,7 @@ fn play(take game: Game, on_screen: fn(edit App, terminal.Screen) -> ui.Ending) 
 
   // If a signal stopped the program, it exits by that signal once main has returned.
   if received is some(signal) { Signals.exit_with_signal(signal) }
-  for line in summary.summarize(app.game.attempts) { Console.print(line) }
+  print_summary(app.game)
   match ending {
     :quit => 0
     :interrupted => 130  // as a shell reports Ctrl-C
@@ -107,5 +120,5 @@ fn main() -> u8 {
     1,
     "orbit: neither XDG_STATE_HOME nor HOME is set, so give --save FILE or --no-save",
   )
-  play_and_save(place)
+  if options.scores { print_scores(place) } else { play_and_save(place) }
 }

@@ -85,6 +85,7 @@ test "a line feed enters a number" {
 
 test "with nowhere to save, it says which options there are" {
   Env.vars.clear()
+  if each(false, true) { Env.arguments = ["--scores"] }
   expect main() == 1 and Log.lines.size == 1
   expect Log.lines[0].contains("--save") and Log.lines[0].contains("--no-save")
 }
@@ -98,6 +99,12 @@ test "--no-save needs no home, and touches no file" {
 }
 
 test "--no-save with another option is a usage error" {
-  Env.arguments = ["--no-save", "--save=mine"]
+  Env.arguments = ["--no-save", each("--save=mine", "--scores")]
   expect main() == 2 and Fs.changes_tried == 0
+}
+
+test "--scores prints nothing for a new game, and makes no file or folder" {
+  run_as_written()
+  Env.arguments = ["--scores"]
+  expect main() == 0 and Stdout.out.is_empty() and Fs.changes_tried == 0
 }

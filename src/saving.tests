@@ -146,7 +146,7 @@ test "a damaged file is refused, and left as it was" {
     )
     damaged = saved_text().replace(was, now)
     write_file(usual_file, damaged)
-    expect run_command("")
+    expect run_command(each("", "--scores"))
       == CommandResult { exit_code: 1, stderr: "orbit: {usual_file}: {reason}\n" }
     expect saved_text() == damaged
   })
@@ -318,5 +318,32 @@ test "the help says that progress is saved, unless I gave --no-save" {
     running = start_game(arguments)
     press(running, "?")
     expect screen(running).contains("progress is saved") == arguments.is_empty()
+  })
+}
+
+test "--scores works while a game is open" {
+  on_machine(() => {
+    press(start_game(), win)
+    wait(1s)
+    expect run_command("--scores") == CommandResult {
+      stdout: "Mission 1, First Light: 610 kg left (par 800)\n  {winning_table}\n",
+    }
+  })
+}
+
+test "--scores prints just what quitting did" {
+  on_machine(() => {
+    running = start_game("--save mine")
+    press(running, "{win}+nnxnq")
+    printed = run_command("--scores --save mine").stdout
+    expect printed.count("in progress") == 2 and printed.trim() == screen(running).trim()
+  })
+}
+
+test "a file that can't be read is refused" {
+  on_machine(() => {
+    write_file("folder/inside", "")
+    expect run_command("--save folder " + each("", "--scores"))
+      == CommandResult { exit_code: 1, stderr: "orbit: folder: can't read it: it's a folder\n" }
   })
 }
