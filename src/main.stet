@@ -43,8 +43,15 @@ fn run_view_with_autosave(edit app: App, screen: terminal.Screen) -> ui.Ending {
   options = ui.Options { ..view_options, redraw_on: autosave.tried }
   with ScreenIo = screen.io() {
     ui.run(edit app, options, (edit draft, edit provider) => with ui.View = edit provider {
+      // Ctrl-Z goes on to suspend the program, which then can't save until it's resumed.
+      ui.intercept_keys(event => {
+        if event is :key(:char('z'), :ctrl) { autosave.wait_until_idle() }
+        false
+      })
+
       view.show(edit draft, autosave.status())
       Autosave.offer(draft.game.progress())
+      autosave.make_way()
     })
   }
 }

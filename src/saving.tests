@@ -347,3 +347,12 @@ test "a file that can't be read is refused" {
       == CommandResult { exit_code: 1, stderr: "orbit: folder: can't read it: it's a folder\n" }
   })
 }
+
+test "Ctrl-Z saves before it suspends the game" {
+  on_machine(() => {
+    running = start_game()
+    press(running, "+++\x1a")
+    wait(1s)
+    expect saved_text().contains("Table\n  53s") and not screen(running).contains("Mission")
+  })
+}
