@@ -1,4 +1,5 @@
 // The whole game's state, and what each action does to it. This knows nothing about the screen.
+import parallel
 import ./attempt { Attempt, Work }
 import ./flight { fly, later_rows_change_nothing_earlier }
 import ./mission { Mission }
@@ -63,7 +64,8 @@ pub fn Game.progress(self) -> Progress {
 }
 
 pub fn Game.resume(progress: Progress) -> Game {
-  attempts = Mission.all.map(each => Attempt.resume(each, progress.works[Int(each)]))
+  // There may be a thousand tables to fly.
+  attempts = parallel.map(Mission.all, each => Attempt.resume(each, progress.works[Int(each)]))
   Game { attempts, mission: progress.mission }
 }
 
