@@ -10,9 +10,8 @@ const pause = 100ms
 const overdue_after = 100ms
 
 const offered = tasks.Notify.new()
-
-// This is woken whenever a save has succeeded or failed.
-pub const tried = tasks.Notify.new()
+const tried = tasks.Notify.new()
+pub const status_changed = tasks.Notify.new()
 
 pub type Saving = off | working | failing
 
@@ -43,6 +42,7 @@ fn Outbox.next(edit self, now: MonotonicTime) -> Progress? {
 }
 
 fn Outbox.finish(edit self, take failure: Problem?) {
+  if (failure is none) != (@failure is none) { status_changed.wake_all() }
   (@failure, @saving_since) = (failure, none)
   tried.wake_all()
 }

@@ -39,19 +39,25 @@ fn run_view(edit app: App, screen: terminal.Screen) -> ui.Ending {
   }
 }
 
-fn run_view_with_autosave(edit app: App, screen: terminal.Screen) -> ui.Ending {
-  options = ui.Options { ..view_options, redraw_on: autosave.tried }
-  with ScreenIo = screen.io() {
-    ui.run(edit app, options, (edit draft, edit provider) => with ui.View = edit provider {
-      // Ctrl-Z goes on to suspend the program, which then can't save until it's resumed.
-      ui.intercept_keys(event => {
-        if event is :key(:char('z'), :ctrl) { autosave.wait_until_idle() }
-        false
-      })
+// Nothing can be saved while Ctrl-Z has the program suspended.
+type SaveBeforeSuspending {}
 
+SaveBeforeSuspending is ScreenIo {
+  forward size, palette, is_full_screen, hold, release, draw, write, read, wait_for_resize
+
+  fn suspend(self) -> ScreenIo.suspend {
+    autosave.wait_until_idle()
+    ScreenIo.suspend()
+  }
+}
+
+fn run_view_with_autosave(edit app: App, screen: terminal.Screen) -> ui.Ending {
+  options = ui.Options { ..view_options, redraw_on: autosave.status_changed }
+  with ScreenIo = screen.io(), ScreenIo = SaveBeforeSuspending {} {
+    ui.run(edit app, options, (edit draft, edit provider) => with ui.View = edit provider {
+      autosave.make_way()
       view.show(edit draft, autosave.status())
       Autosave.offer(draft.game.progress())
-      autosave.make_way()
     })
   }
 }
