@@ -30,7 +30,7 @@ pub type Attempt {
   claim every method { @mission == old @mission }
   // A mission that has lost undo steps counts as edited for good.
   claim every method {
-    if old @has_lost_steps { @is_edited() and @has_lost_steps }
+    if old @has_lost_steps { @has_lost_steps }
   }
   // The best score was earned by the table that's kept with it.
   claim if @best is some(best) {
@@ -86,19 +86,86 @@ pub fn Attempt.work(self) -> Work {
   }
 }
 
+// Each table is one for this mission, and differs from the one before it.
+pub spec fn Work.is_sound(self, mission: Mission) -> Bool {
+  @plan.max_rows == mission.max_rows
+    and (every earlier in @past { earlier.max_rows == mission.max_rows })
+    and (if @best is some(best) { best.max_rows == mission.max_rows } else { true })
+    and @past.last() != @plan
+    and every at in 1..@past.size { @past[at - 1] != @past[at] }
+}
+
+// This is the work's best table with the score that it earns, and none of its others beats that.
+spec fn Work.has_best(self, mission: Mission, best: Best?) -> Bool {
+  best?.plan == @best
+    and (if best is some(kept) { score_of(mission, kept.plan.rows) == kept.fuel } else { true })
+    and has_scored(mission, @plan.rows, best)
+    and every earlier in @past { has_scored(mission, earlier.rows, best) }
+}
+
 // Enters the best table and then each of the others, as if the player had typed them again.
 pub fn Attempt.resume(mission: Mission, work: Work) -> Attempt {
+  claim result.mission == mission and result.has_no_idle_undo()
+  claim result.has_lost_steps == work.has_lost_steps
+  claim if work.is_sound(mission) { result.plan == work.plan and result.past == work.past }
+  claim every best: Best? {
+    if work.is_sound(mission) and work.has_best(mission, best) { result.best == best }
+  }
+
   tables = work.past + [work.plan]
   var attempt = Attempt(mission, (work.best else tables[0]).rows)
   attempt.has_lost_steps = work.has_lost_steps
   attempt.set_rows(tables[0].rows)
-  for at in 1..tables.size { _ = attempt.change_to(tables[at].rows) }
+  for at in 1..tables.size {
+    invariant attempt.mission == mission and attempt.has_no_idle_undo()
+    invariant attempt.has_lost_steps == work.has_lost_steps
+    invariant if work.is_sound(mission) {
+      attempt.plan == tables[at - 1] and attempt.past == tables[..at - 1]
+    }
+
+    invariant every best: Best? {
+      if work.is_sound(mission) and work.has_best(mission, best) { attempt.best == best }
+    }
+
+    prove tables[at] == if at < work.past.size { work.past[at] } else { work.plan }
+    prove every best: Best? {
+      if work.has_best(mission, best) { has_scored(mission, tables[at].rows, best) }
+    }
+
+    spec before = attempt.best
+    _ = attempt.change_to(tables[at].rows)
+    prove if work.is_sound(mission) { attempt.plan == tables[at] }
+    prove if work.is_sound(mission) and has_scored(mission, tables[at].rows, before) {
+      attempt.best == before
+    }
+  }
+
   attempt
+}
+
+// It has the same table, best score and last 200 undo steps, and remembers if there were more.
+pub spec fn Attempt.picks_up(self, left: Attempt) -> Bool {
+  @mission == left.mission
+    and @plan == left.plan
+    and @best == left.best
+    and @past == left.past[max(left.past.size - 200, 0)..]
+    and @has_lost_steps == (left.has_lost_steps or left.past.size > 200)
+}
+
+pub proof fn resuming_loses_nothing(left: Attempt) {
+  require left.has_no_idle_undo()
+
+  claim if Attempt.resume(left.mission, left.work()) returns resumed { resumed.picks_up(left) }
 }
 
 pub fn Attempt.can_undo(self) -> Bool { not @past.is_empty() }
 
-pub fn Attempt.is_edited(self) -> Bool { @can_undo() or @has_lost_steps }
+pub fn Attempt.is_edited(self) -> Bool {
+  // The code and the claims both call this, so a change to it would otherwise go unnoticed.
+  claim result == (@past.size > 0 or @has_lost_steps)
+
+  @can_undo() or @has_lost_steps
+}
 
 // Each undo, however far back, gives a different table from the one that it replaces.
 pub spec fn Attempt.has_no_idle_undo(self) -> Bool {
@@ -116,6 +183,7 @@ pub fn Attempt.set_rows(edit self, rows: [Row]) {
   }
 
   claim @best == old @best or @best?.plan == @plan
+  claim if has_scored(@mission, @plan.rows, old @best) { @best == old @best }
   claim @past == old @past
 
   @plan = Timetable(rows, @mission.max_rows)
@@ -138,6 +206,7 @@ pub fn Attempt.change_to(edit self, rows: [Row]) -> Bool {
   claim @plan.rows == rows[..min(rows.size, @mission.max_rows)] and result == (@plan != old @plan)
   claim if result { @past == old @past + [old @plan] } else { self == old self }
   claim @best == old @best or @best?.plan == @plan
+  claim if has_scored(@mission, @plan.rows, old @best) { @best == old @best }
 
   if Timetable(rows, @mission.max_rows) == @plan { return false }
   @checkpoint()

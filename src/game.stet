@@ -64,9 +64,25 @@ pub fn Game.progress(self) -> Progress {
 }
 
 pub fn Game.resume(progress: Progress) -> Game {
+  claim result.mission == progress.mission
+  claim result.row == 0 and result.field is :seconds
+  claim result.typed.is_empty() and not result.is_nudging
+  claim every each: Mission {
+    result.attempts[Int(each)] == Attempt.resume(each, progress.works[Int(each)])
+  }
+
   // There may be a thousand tables to fly.
   attempts = parallel.map(Mission.all, each => Attempt.resume(each, progress.works[Int(each)]))
   Game { attempts, mission: progress.mission }
+}
+
+pub proof fn a_restart_gives_back_my_game(left: Game, each: Mission) {
+  claim if Game.resume(left.progress()) returns resumed {
+    resumed.mission == left.mission
+      and resumed.attempts[Int(each)].picks_up(left.attempts[Int(each)])
+  }
+
+  attempt.resuming_loses_nothing(left.attempts[Int(each)])
 }
 
 pub fn Game.attempt(self) -> read Attempt { @attempts[Int(@mission)] }

@@ -81,6 +81,8 @@ fn print_summary(game: Game) {
 }
 
 fn print_scores(place: Place) -> u8 {
+  claim never uses files except [files.read]
+
   progress = save_file.load(place.file) catch problem { return report(place, problem) }
   if progress is some(saved) { print_summary(Game.resume(saved)) }
   0
@@ -126,6 +128,16 @@ fn play_and_save(place: Place) -> u8 {
 }
 
 fn main() -> u8 {
+  // Files are only changed in a game that saves, which neither --no-save nor --scores starts.
+  claim never uses files except [print_scores, play_and_save]
+  claim before play_and_save(_) {
+    any cli.read<Options>(_, _, _, _, _) returned given { not given.no_save and not given.scores }
+  }
+
+  claim before print_scores(_) {
+    any cli.read<Options>(_, _, _, _, _) returned given { not given.no_save }
+  }
+
   options = cli.read<Options>("orbit") catch e { return cli.report(e) }
   if options.no_save { return play(Game(), run_view) }
 

@@ -90,6 +90,11 @@ fn off_core<R: Owned>(work: concurrent fn() -> R fails Problem) -> R {
 
 // Returns what it wrote.
 fn SaveFile.write(self, progress: Progress) -> List<u8> {
+  // A damaged file is never written over.
+  claim before io.save(file, _, _) {
+    last read(file) returned was and ((was else []) == @contents or parse(was else []) returned _)
+  }
+
   // The player may have edited the file since.
   found = read(@place.file) else []
   if found != @contents { _ = parse(found) }

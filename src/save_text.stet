@@ -88,6 +88,9 @@ fn Reader.expect_line(edit self, text: Str) {
 fn Reader.accept_line(edit self, text: Str) -> Bool { @peek() == text and @next() == text }
 
 fn Reader.work(edit self, mission: Mission) -> Work {
+  claim if succeeds { result.is_sound(mission) }
+  claim if succeeds and result.best is some(best) { score_of(mission, best.rows) is not none }
+
   @expect_line(mission_line(mission))
   @expect_line("Table")
   plan = @plan(mission)
@@ -97,6 +100,10 @@ fn Reader.work(edit self, mission: Mission) -> Work {
 }
 
 fn Reader.winning_plan(edit self, mission: Mission) -> Timetable {
+  claim if succeeds {
+    result.max_rows == mission.max_rows and score_of(mission, result.rows) is not none
+  }
+
   plan = @plan(mission)
   if score_of(mission, plan.rows) is none {
     fail @damage("this best table doesn't win its mission")
@@ -107,8 +114,21 @@ fn Reader.winning_plan(edit self, mission: Mission) -> Timetable {
 
 // The file has the latest step first, and this returns the oldest first.
 fn Reader.steps(edit self, mission: Mission, current: Timetable) -> List<Timetable> {
+  claim if succeeds {
+    every step in result { step.max_rows == mission.max_rows }
+  }
+
+  claim if succeeds { result.last() != current }
+  claim if succeeds {
+    every at in 1..result.size { result[at - 1] != result[at] }
+  }
+
   var steps = List<Timetable>()
   while @peek()?.get(0) is some('0'..='9') {
+    invariant every step in steps { step.max_rows == mission.max_rows }
+    invariant steps.first() != current
+    invariant every at in 1..steps.size { steps[at - 1] != steps[at] }
+
     step = @plan(mission)
     if step == (steps.last() else current) { fail @damage("this undo step would change nothing") }
     steps.push(step)
@@ -119,6 +139,8 @@ fn Reader.steps(edit self, mission: Mission, current: Timetable) -> List<Timetab
 }
 
 fn Reader.plan(edit self, mission: Mission) -> Timetable {
+  claim if succeeds { result.max_rows == mission.max_rows }
+
   line = @next()
   var rows = List<Row>()
   for text in line.split('|') { rows.push(@row(text)) }
