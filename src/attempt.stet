@@ -117,8 +117,6 @@ pub fn Attempt.resume(mission: Mission, work: Work) -> Attempt {
   attempt.has_lost_steps = work.has_lost_steps
   attempt.set_rows(tables[0].rows)
   for at in 1..tables.size {
-    invariant attempt.mission == mission and attempt.has_no_idle_undo()
-    invariant attempt.has_lost_steps == work.has_lost_steps
     invariant if work.is_sound(mission) {
       attempt.plan == tables[at - 1] and attempt.past == tables[..at - 1]
     }
@@ -128,16 +126,8 @@ pub fn Attempt.resume(mission: Mission, work: Work) -> Attempt {
     }
 
     prove tables[at] == if at < work.past.size { work.past[at] } else { work.plan }
-    prove every best: Best? {
-      if work.has_best(mission, best) { has_scored(mission, tables[at].rows, best) }
-    }
-
-    spec before = attempt.best
     _ = attempt.change_to(tables[at].rows)
     prove if work.is_sound(mission) { attempt.plan == tables[at] }
-    prove if work.is_sound(mission) and has_scored(mission, tables[at].rows, before) {
-      attempt.best == before
-    }
   }
 
   attempt

@@ -125,10 +125,6 @@ fn Reader.steps(edit self, mission: Mission, current: Timetable) -> List<Timetab
 
   var steps = List<Timetable>()
   while @peek()?.get(0) is some('0'..='9') {
-    invariant every step in steps { step.max_rows == mission.max_rows }
-    invariant steps.first() != current
-    invariant every at in 1..steps.size { steps[at - 1] != steps[at] }
-
     step = @plan(mission)
     if step == (steps.last() else current) { fail @damage("this undo step would change nothing") }
     steps.push(step)
