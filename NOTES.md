@@ -1,11 +1,11 @@
 # Notes
 
 ## Open questions
-1. What should happen if the file is edited while a game is open? For now the game's next save
-   replaces the edit, unless the edit damaged the file. Then saves fail until it's mended or removed.
-2. Should `--save FILE` make FILE's folders? For now it does, as for the usual place.
-3. Should a table that I wrote into the file count as an edit? For now only undo steps do, kept or
-   lost, so `n` replaces such a table in a mission that has none.
+1. Should starting a mission over also forget its best score? The ticket says "as in a new game", but
+   doesn't list the best score, and rule 5 says that it never goes down. For now the score and its
+   table stay, so `b` brings that table back and quitting prints it.
+2. Should a key that the game doesn't use, such as `z`, withdraw the question that `r` asks? For now
+   it does, since `r`, `z`, `r` isn't two presses in a row, and a fresh start can't be undone.
 
 ## Rules that must always hold
 1. All three rockets fly exactly the table that I see.
@@ -26,6 +26,8 @@
     never written over.
 13. Whatever the file holds, I never get a score that its table didn't earn, or a table that its
     mission doesn't allow.
+14. Nothing but two presses of `r` in a row starts a mission over.
+15. Starting one mission over changes no other mission.
 
 ## Other rules
 - The planet has a radius of 700 km and doesn't spin. Its air ends at 70 km, and a lowest point of
@@ -56,7 +58,13 @@
 - `u` straight after a typed number enters the number and then undoes it, so the cell goes back to
   its old value.
 - Going on to a mission that has no edits brings the current table along, cut to the rows allowed.
-  A mission that has lost older undo steps counts as edited for good.
+  A mission that has lost older undo steps counts as edited until it's started over.
+- At the table, `r` is a command that says "Press r again to start this mission over." Any other key
+  withdraws the question and does its usual job, even Ctrl-Z. The question isn't saved. An `r` that
+  a refused number stops doesn't ask, so it isn't the first of the two.
+- The second `r` gives the mission the table that it has in a new game, with row 1's time selected,
+  nothing to undo and no edits. It says "This mission was started over.", and a third `r` only asks
+  again. On the help page, during a launch and in a terminal that's too small, `r` does nothing.
 - On the help page and during a launch, `q` goes back to the table instead of quitting.
 - A line feed (Ctrl-J) does just what Enter does, on every screen.
 - Every mission is open from the start.
@@ -65,7 +73,12 @@
   or typing digits isn't a change, and a game with no changes leaves the file as it was.
 - Undo has no limit while I play, so older steps are only lost at a restart. A restart selects row
   1's time, ends any run of nudges, and has no half-typed number.
-- A missing file is made as the game starts. A variable that's empty counts as not set.
+- A missing file is made as the game starts, with its folders, even for `--save FILE`. A variable
+  that's empty counts as not set.
+- If the file is edited while a game is open, the game's next save replaces the edit, unless the edit
+  damaged the file. Then saves fail until it's mended or removed.
+- A table that I wrote into the file isn't an edit. Only undo steps are, kept or lost, so `n` replaces
+  such a table in a mission that has none.
 - A game holds a lock on FILE.lock, which stays there afterward. If FILE is a link, the lock is beside
   the file that it leads to. If the lock or its folder is removed during play, the next save makes it
   again, but fails if another game has taken it or saved since.
