@@ -28,8 +28,8 @@ pub type Attempt {
   claim @plan.max_rows == @mission.max_rows
   claim every earlier in @past { earlier.max_rows == @mission.max_rows }
   claim every method { @mission == old @mission }
-  // A mission that has lost undo steps counts as edited for good.
-  claim every method {
+  // A mission that has lost undo steps counts as edited until it's started over.
+  claim every method except [start_over] {
     if old @has_lost_steps { @has_lost_steps }
   }
   // The best score was earned by the table that's kept with it.
@@ -212,4 +212,10 @@ pub fn Attempt.undo(edit self) -> Bool {
 
   @plan = @past.pop() else return false
   true
+}
+
+// Goes back to the table of a new game, with no edits. The best score and its table stay.
+pub fn Attempt.start_over(edit self) {
+  (@past, @has_lost_steps) = ([], false)
+  @set_rows(opening_rows)
 }

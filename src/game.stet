@@ -24,6 +24,7 @@ pub type Action =
   | restore_best
   | next_mission
   | previous_mission
+  | start_over
 
 pub type Game {
   // One for each mission, in order.
@@ -34,8 +35,10 @@ pub type Game {
   pub readonly field: Field = :seconds,
   // A number that's being typed into that cell, and isn't in the table yet.
   pub readonly typed: Text = "",
-  // Why the last action did nothing, if the player may wonder.
+  // What the player should know about the last action, such as why it did nothing.
   pub readonly notice: Text = "",
+  // The last action asked whether to start this mission over.
+  pub readonly is_asking: Bool = false,
   // The last edit is a run of nudges to the selected cell, and another nudge would be part of it.
   is_nudging: Bool = false,
 }
@@ -150,9 +153,10 @@ pub fn Game.apply(edit self, action: Action) {
   // An edit changes no row above the selected one, and no rocket's flight through those rows.
   spec was = old @rows()
   spec above = old @row
-  claim replaces_table(action) or @mission == old @mission and @rows()[..above] == was[..above]
+  spec is_replaced = replaces_table(action) or action is :start_over and old @is_asking
+  claim is_replaced or @mission == old @mission and @rows()[..above] == was[..above]
   claim every rocket: Rocket {
-    if not replaces_table(action) and fly(rocket, was) returns before {
+    if not is_replaced and fly(rocket, was) returns before {
       if fly(rocket, @rows()) returns after {
         every at in 0..above { identical(after.legs[at], before.legs[at]) }
       }
@@ -219,6 +223,7 @@ pub fn Game.apply(edit self, action: Action) {
   }
 
   @notice.clear()
+  was_asking = replace(edit @is_asking, false)
   if action is not :nudge(_) { @is_nudging = false }
 
   // Going on to anything else enters the number that was typed. If that's refused, only a move goes
@@ -245,6 +250,7 @@ pub fn Game.apply(edit self, action: Action) {
     :restore_best => @restore_best()
     :next_mission => @go_to_next_mission()
     :previous_mission => @go_to(Mission.all[max(Int(@mission) - 1, 0)])
+    :start_over => if was_asking { @start_over() } else { @ask_to_start_over() }
   }
 }
 
@@ -307,6 +313,17 @@ fn Game.restore_best(edit self) {
   }
 
   _ = @change_table((edit plan, _) => plan = best.plan)
+}
+
+fn Game.ask_to_start_over(edit self) {
+  @is_asking = true
+  @notice = "Press r again to start this mission over."
+}
+
+fn Game.start_over(edit self) {
+  (@row, @field) = (0, :seconds)
+  @attempts[Int(@mission)].start_over()
+  @notice = "This mission was started over."
 }
 
 // Makes a change, which is given the selected row, and returns whether that leaves an edit to undo.

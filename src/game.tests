@@ -120,6 +120,7 @@ fn expect_nothing_earlier_changes(edit game: Game, action: Action) {
   game.apply(action)
   expect game.row < game.rows().size <= game.mission.max_rows
   if action is :undo | :restore_best | :next_mission | :previous_mission { return }
+  if action is :start_over and before.is_asking { return }
 
   (was, now) = (fly_all(before.rows()), fly_all(game.rows()))
   for rocket in Rocket.all {
@@ -196,6 +197,58 @@ test "undo has no limit while I play, and steps that I've undone aren't lost one
   expect restarted(game).attempts == Game().attempts
 }
 
+const question = "Press r again to start this mission over."
+const twice: List<Action> = [:start_over, :start_over]
+
+test "starting over asks first, and a third time only asks again" {
+  edits: List<Action> = [down, right, :nudge(1)]
+  asked = after(edits + [:start_over])
+  expect asked.notice == question and asked.attempts == after(edits).attempts
+  expect after(edits + twice) == Game { ..Game(), notice: "This mission was started over." }
+  expect after(edits + twice + [:start_over]) == after([:start_over])
+}
+
+test "starting over gives a new game's table, keeps my best, and changes no other mission" (
+  mission: Mission,
+  actions: [Action; 12],
+) {
+  var game = playing(mission, solution(mission))
+  for action in actions { game.apply(action) }
+  game.apply(:enter)
+  before = copy game
+  for action in twice { game.apply(action) }
+  expect (game.mission, game.row, game.field) == (before.mission, 0, :seconds)
+  expect game.rows() == Game().attempts[Int(game.mission)].plan.rows
+  expect not game.attempt().is_edited() and game.attempt().best == before.attempt().best
+  for at, attempt in game.attempts {
+    expect at == Int(game.mission) or attempt == before.attempts[at]
+  }
+
+  expect restarted(game).attempts == game.attempts
+}
+
+test "any other action withdraws the question, and does its usual job" (action: Action) {
+  if action is :start_over { return }
+  edits: List<Action> = [:next_mission, down, :nudge(1), right]
+  expect after(edits + [:start_over, action]) == after(edits + [action])
+  expect after(edits + [:start_over, action, :start_over]).attempts
+    == after(edits + [action, :enter]).attempts
+}
+
+test "a refused number stops the question, so it takes two more to start over" {
+  mistyped: List<Action> = [:nudge(1), :digit(0)]
+  expect after(mistyped + [:start_over]).notice == "Time goes from 1 to 999."
+  game = after(mistyped + twice)
+  expect game.notice == question and game.rows()[0].seconds == 51
+}
+
+test "a mission that had lost undo steps takes a table again once it's started over" {
+  var game = after_edits(201)
+  if each(false, true) { game = restarted(game) }
+  for action in twice + [:previous_mission, :nudge(1), :next_mission] { game.apply(action) }
+  expect game.rows()[0].seconds == 51 and not restarted(game).attempt().is_edited()
+}
+
 // A plain model of the rules in NOTES.md. It shares only the scoring with the game.
 type Cells = List<List<Int>>
 
@@ -215,9 +268,12 @@ data Model {
   digits: List<Int> = [],
   // The table that a run of nudges began with. The run only joins the past once it has ended.
   before_nudges: Cells? = none,
+  // How many times in a row I've asked to start over.
+  requests: Int = 0,
 }
 
 const ranges = [(1, 999), (0, 180), (0, 100)]
+const opening_cells: Cells = [[50, 10, 92], [60, 40, 80], [120, 90, 0], [50, 90, 55]]
 
 fn cells_of(rows: [Row]) -> Cells { rows.map(line => [line.seconds, line.tilt, line.throttle]) }
 
@@ -251,7 +307,7 @@ fn Model.end_nudges(edit self) {
 
 fn Model.restart(edit self) {
   @end_nudges()
-  (@row, @column, @digits) = (0, 0, [])
+  (@row, @column, @digits, @requests) = (0, 0, [], 0)
   for edit work in @works {
     while work.past.size > 200 {
       _ = work.past.remove(0)
@@ -263,6 +319,7 @@ fn Model.restart(edit self) {
 fn Model.apply(edit self, action: Action) {
   (low, high) = ranges[@column]
   if action is not :nudge(_) { @end_nudges() }
+  if action is not :start_over { @requests = 0 }
   if action is not :digit(_) | :backspace | :cancel and not @digits.is_empty() {
     var number = 0
     for digit in replace(edit @digits, []) { number = number * 10 + digit }
@@ -306,6 +363,14 @@ fn Model.apply(edit self, action: Action) {
       }
     }
     :previous_mission => @mission = max(@mission - 1, 0)
+    :start_over => {
+      @requests += 1
+      if @requests % 2 == 0 {
+        (@works[@mission].past, @works[@mission].has_lost_steps) = ([], false)
+        (@row, @column) = (0, 0)
+        @show(opening_cells.first_items(7 - @mission))
+      }
+    }
   }
 
   @row = min(@row, @cells().size - 1)
@@ -335,6 +400,9 @@ const model_actions: List<Action> = [
   :next_mission,
   :next_mission,
   :previous_mission,
+  :start_over,
+  :start_over,
+  :start_over,
 ]
 
 test "the game agrees with a plain model, in every mission's table and best score" (seed: u64) {
@@ -356,6 +424,7 @@ test "the game agrees with a plain model, in every mission's table and best scor
 
     expect (Int(game.mission), game.row, Int(game.field))
       == (model.mission, model.row, model.column)
+    expect (game.notice == question) == (model.requests % 2 == 1)
     expect game.typed == model.digits.map(digit => "{digit}").join("")
     for at, attempt in game.attempts {
       expect cells_of(attempt.plan.rows) == model.works[at].cells
