@@ -22,9 +22,9 @@ const keys = [
   ("+ -", "change it by 1"),
   ("x", "delete this row"),
   ("] [, PgUp PgDn", "change it by 10"),
-  ("u", "undo"),
+  ("u b", "undo, or bring back your best table"),
   ("0-9, then Enter", "type a value"),
-  ("b", "bring back your best table"),
+  ("r", "start this mission over (press twice)"),
   ("space", "watch the launch"),
   ("n p", "next or previous mission"),
 ]

@@ -40,6 +40,7 @@ const bindings: List<(Key, Action)> = [
   (:char('b'), :restore_best),
   (:char('n'), :next_mission),
   (:char('p'), :previous_mission),
+  (:char('r'), :start_over),
 ]
 
 type Screen = editor | help | launch(Replay)

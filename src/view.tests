@@ -144,6 +144,8 @@ test "the help says that progress is saved only if it is, and still fits" {
   expect screen.contains("progress is saved") == (saving is :working)
   expect screen.contains("The last save failed.") == (saving is :failing)
   expect screen.contains("next or previous mission") and screen.contains("back to the table")
+  expect screen.contains("u b  undo, or bring back your best table")
+  expect screen.contains("r    start this mission over (press twice)")
   expect screen.starts_with("One Table to Orbit") and not screen.contains("…")
 }
 
@@ -338,6 +340,7 @@ const documented_keys: List<(Text, Action)> = [
   ("b", :restore_best),
   ("n", :next_mission),
   ("p", :previous_mission),
+  ("r", :start_over),
 ]
 
 test "every key does its own action" {
@@ -519,4 +522,33 @@ test "a row of 1 s can't be split, and one of 2 s can" {
 
 test "a full table is the reason given, even for a row of 1 s" {
   expect game_after("aaa1a").notice == "This mission allows only 7 rows."
+}
+
+const question = "Press r again to start this mission over."
+
+test "r ends a run of nudges, and a nudge withdraws its question" {
+  expect game_after("-r-r").rows()[0].seconds == 48 and screen_after("-r-r").contains(question)
+  expect game_after("-r-ru").rows()[0].seconds == 49
+  expect game_after("-r-ruu").rows()[0].seconds == 50
+}
+
+test "n brings a table to a mission that was started over" {
+  game = game_after("n45\rrrp70\rn")
+  expect game.mission is :cloud_atlas and game.rows() == [row(70, 10, 92)] + opening[1..]
+}
+
+test "starting the last mission over cuts the opening table to fit, and leaves the other four" {
+  keys = "+nnnnxrr"
+  expect game_after(keys).mission is :the_eye and game_after(keys).rows() == opening[..3]
+  for back in 1..=4 {
+    expect game_after(keys + "p".repeat(back)).rows()[0].seconds == 51
+  }
+
+  expect game_after(keys + "ppppu").rows()[0].seconds == 50
+}
+
+test "r does nothing on the help page or during a launch, and going there withdraws the question" {
+  keys = "45r" + each("?", " ")
+  expect screen_after(keys + "rr") == screen_after(keys)
+  expect game_after(keys + "rr r") == game_after("45r")
 }
