@@ -426,3 +426,15 @@ test "a fresh start is saved within a second, with my best score and its table" 
     expect shown_table(again) == winning_table
   })
 }
+
+test "Ctrl-Z withdraws the question, and suspends the game as usual" {
+  on_machine(() => {
+    running = start_game()
+    press(running, "+r\x1a")
+    expect not screen(running).contains("Mission")
+    wait(2s)  // The simulated machine resumes it after a second.
+    expect top_line(running).starts_with("Mission 1") and not screen(running).contains(question)
+    press(running, "r")
+    expect screen(running).contains(question) and shown_table(running).starts_with("51s")
+  })
+}

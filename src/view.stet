@@ -62,6 +62,7 @@ pub fn show(edit app: App, saving: Saving = :off) {
   // Quitting leaves no number half typed, on any screen.
   claim if ui.quit called { app.game.typed.is_empty() }
 
+  if app.game.is_asking { withdraw_at_other_keys(edit app.game) }
   ui.with_size((columns, lines) => {
     if columns < sheet.width or lines < min_lines {
       ui.text(
@@ -76,6 +77,15 @@ pub fn show(edit app: App, saving: Saving = :off) {
     } else {
       screen(edit app, saving)
     }
+  })
+}
+
+// Some keys give no action, such as Ctrl-Z, but they too come between two presses of r. Watching
+// for them costs a pass for each key, so it's only done while the question shows.
+fn withdraw_at_other_keys(edit game: Game) {
+  ui.intercept_keys(event => {
+    if event is not :key(:char('r'), :plain) { game.apply(:cancel) }
+    false
   })
 }
 

@@ -552,3 +552,33 @@ test "r does nothing on the help page or during a launch, and going there withdr
   expect screen_after(keys + "rr") == screen_after(keys)
   expect game_after(keys + "rr r") == game_after("45r")
 }
+
+test "whatever key comes between two presses of r, the second only asks again" {
+  // Ctrl-L redraws the screen, and the game has no use for the others. The last is a paste.
+  between = each("\x0c", "z", "R", "\t", "\x12", "é", "\x1b[H", "\x1b[200~r\x1b[201~")
+  expect game_after("+r{between}") == game_after("+\r")
+  expect game_after("+r{between}r") == game_after("+r")
+}
+
+test "every other key of the game withdraws the question, and does its usual job" {
+  start = keys_for(:cloud_atlas, solution(:the_eye)) + "\r]kh"
+  (before, asked) = (game_after(start), game_after(start + "r"))
+  var app = App { game: asked }, session = ui.Session.new((80, 24))
+  expect render(edit session, edit app).text().contains(question)
+  for event in session.active_events() {
+    if event != :key(:char('r'), :plain) { expect outcome(asked, event) == outcome(before, event) }
+  }
+}
+
+test "the question outlasts a resize, but isn't answered in a terminal that's too small" {
+  var app = App(), session = ui.Session.new((80, 24))
+  keys = each("", "r", "x")
+  session.send_keys("+r")
+  _ = render(edit session, edit app)
+  session.resize((79, 24))
+  session.send_keys(keys)
+  _ = render(edit session, edit app)
+  session.resize((80, 24))
+  expect render(edit session, edit app).text().contains(question) == (keys != "x")
+  expect app.game.rows() == [row(51, 10, 92)] + opening[1..]
+}
