@@ -63,6 +63,7 @@ pub fn Attempt.new(mission: Mission, rows: [Row] = opening_rows) -> Attempt {
   require not rows.is_empty()
 
   claim result.mission == mission
+  claim if rows == opening_rows { result.is_fresh() }
 
   plan = Timetable(rows, mission.max_rows)
   Attempt { mission, plan, best: score_of(mission, plan.rows).map(fuel => Best { fuel, plan }) }
@@ -214,8 +215,26 @@ pub fn Attempt.undo(edit self) -> Bool {
   true
 }
 
+// It has the table that a new game gives this mission, and no undo steps, kept or lost.
+pub spec fn Attempt.is_fresh(self) -> Bool {
+  @plan.rows == opening_rows[..min(opening_rows.size, @mission.max_rows)]
+    and @past.is_empty()
+    and not @has_lost_steps
+}
+
+// It has all of the earlier one's undo steps but perhaps the last, and remembers any lost ones.
+pub spec fn Attempt.keeps_history(self, earlier: Attempt) -> Bool {
+  kept = max(earlier.past.size - 1, 0)
+  @past.size >= kept
+    and @past[..kept] == earlier.past[..kept]
+    and @has_lost_steps == earlier.has_lost_steps
+}
+
 // Goes back to the table of a new game, with no edits. The best score and its table stay.
 pub fn Attempt.start_over(edit self) {
+  claim @is_fresh()
+  claim if has_scored(@mission, @plan.rows, old @best) { @best == old @best }
+
   (@past, @has_lost_steps) = ([], false)
   @set_rows(opening_rows)
 }

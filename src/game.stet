@@ -9,6 +9,8 @@ import ./timetable { Field, Refusal, Row, Timetable }
 // This is one more than any cell takes, so a number that's cut short here is still refused.
 const max_digits = 4
 
+const question = "Press r again to start this mission over."
+
 pub type Digit = Int where 0 <= it <= 9
 
 pub type Action =
@@ -48,6 +50,8 @@ pub type Game {
   claim @row < @attempts[Int(@mission)].plan.rows.size
   // All that can be undone is a real change.
   claim every attempt in @attempts { attempt.has_no_idle_undo() }
+  // Typing withdraws the question, and ends a run of nudges.
+  claim if @is_asking or @is_nudging { @typed.is_empty() }
   claim every method { keeps_best_scores(old @attempts, @attempts) }
 
 // No mission's best score is lost or goes down.
@@ -69,7 +73,7 @@ pub fn Game.progress(self) -> Progress {
 pub fn Game.resume(progress: Progress) -> Game {
   claim result.mission == progress.mission
   claim result.row == 0 and result.field is :seconds
-  claim result.typed.is_empty() and not result.is_nudging
+  claim result.typed.is_empty() and not result.is_nudging and not result.is_asking
   claim every each: Mission {
     result.attempts[Int(each)] == Attempt.resume(each, progress.works[Int(each)])
   }
@@ -153,7 +157,8 @@ pub fn Game.apply(edit self, action: Action) {
   // An edit changes no row above the selected one, and no rocket's flight through those rows.
   spec was = old @rows()
   spec above = old @row
-  spec is_replaced = replaces_table(action) or action is :start_over and old @is_asking
+  spec starts_over = action is :start_over and old @is_asking
+  spec is_replaced = replaces_table(action) or starts_over
   claim is_replaced or @mission == old @mission and @rows()[..above] == was[..above]
   claim every rocket: Rocket {
     if not is_replaced and fly(rocket, was) returns before {
@@ -214,6 +219,19 @@ pub fn Game.apply(edit self, action: Action) {
     (@rows() != seen) == (seen != was or old @attempt().can_undo())
   }
 
+  // The first request to start over only enters my number and asks, and anything else withdraws it.
+  claim @is_asking == (action is :start_over and not old @is_asking and not is_refused)
+  claim if @is_asking { @rows() == seen and @notice == question }
+
+  // The second leaves this mission as in a new game, and changes no other.
+  claim if starts_over { @attempt().is_fresh() and @row == 0 and @field is :seconds }
+  claim if action is :start_over { stays_in_mission(old self, self) }
+
+  // Nothing else costs any mission more than its last undo step, or forgets that it lost some.
+  claim every each: Mission {
+    starts_over or @attempts[Int(each)].keeps_history((old @attempts)[Int(each)])
+  }
+
   // My work on other missions is left alone. Only one with no edits takes the table along.
   claim every other: Mission {
     kept = (old @attempts)[Int(other)]
@@ -261,6 +279,8 @@ fn Game.move(edit self, rows: Int, fields: Int) {
 }
 
 fn Game.nudge(edit self, amount: Int) {
+  proved require @typed.is_empty()
+
   claim stays_in_mission(old self, self) and @typed == old @typed
   claim is_nudged(old @rows(), @rows(), old @row, old @field, amount)
 
@@ -316,11 +336,16 @@ fn Game.restore_best(edit self) {
 }
 
 fn Game.ask_to_start_over(edit self) {
+  proved require @typed.is_empty()
+
   @is_asking = true
-  @notice = "Press r again to start this mission over."
+  @notice = question
 }
 
 fn Game.start_over(edit self) {
+  claim stays_in_mission(old self, self) and @typed == old @typed
+  claim @attempt().is_fresh() and @row == 0 and @field is :seconds
+
   (@row, @field) = (0, :seconds)
   @attempts[Int(@mission)].start_over()
   @notice = "This mission was started over."
@@ -356,6 +381,16 @@ fn explain(refusal: Refusal, plan: Timetable) -> Text {
 
 // A mission that the player hasn't worked on starts from the table of the one before it.
 fn Game.go_to_next_mission(edit self) {
+  claim every other: Mission {
+    kept = (old @attempts)[Int(other)]
+    @attempts[Int(other)] == kept
+      or other == @mission and other != old @mission and not kept.is_edited()
+  }
+
+  claim every each: Mission {
+    @attempts[Int(each)].keeps_history((old @attempts)[Int(each)])
+  }
+
   next = Mission.all.get(Int(@mission) + 1) else return
   rows = copy @rows()
   edit coming = @attempts[Int(next)]

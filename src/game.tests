@@ -197,7 +197,6 @@ test "undo has no limit while I play, and steps that I've undone aren't lost one
   expect restarted(game).attempts == Game().attempts
 }
 
-const question = "Press r again to start this mission over."
 const twice: List<Action> = [:start_over, :start_over]
 
 test "starting over asks first, and a third time only asks again" {
