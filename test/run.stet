@@ -1,7 +1,8 @@
 // Types into the built program, PROGRAM, on a terminal of its own, and checks what it draws.
 //
 // It wins the first mission, and then flies the longest table that the game allows. It then resumes
-// that game and kills it, and last resumes the largest game that can be saved.
+// that game and kills it, and last resumes the largest game that can be saved, and starts one of
+// its missions over.
 import exec
 import io
 import net
@@ -101,8 +102,27 @@ fn resume_largest_save() {
   if io.read_text(save).count("Undo") != 4 { panic("it didn't save the undoing") }
 }
 
+// Mission 2 of that game still has its 200 undo steps.
+fn start_a_mission_over() {
+  others = io.read_text(save).cut_text("Mission 3").1.map(rest => "{rest}")
+    else panic("the save has a mission 3")
+  child = start_game()
+  terminal = Exec.stream(child, :input) else panic("it has no terminal")
+  var screen = tui.Pane.new(80, 24, 0)
+  wait_for(terminal, edit screen, "7  99:54 799s")
+  terminal.add("nr".bytes)
+  wait_for(terminal, edit screen, "Press r again to start this mission over.")
+  terminal.add("r".bytes)
+  wait_for(terminal, edit screen, "This mission was started over.")
+  terminal.add("q".bytes)
+  expect_clean_end(child, terminal)
+  fresh = "Mission 2\nTable\n  50s 10° 92% | 60s 40° 80% | 120s 90° 0% | 50s 90° 55%\n\nMission 3"
+  if io.read_text(save).cut_text(fresh).1 != others { panic("it didn't save just the fresh start") }
+}
+
 fn main() {
   win_and_fly_longest_table()
   resume_and_get_killed()
   resume_largest_save()
+  start_a_mission_over()
 }
