@@ -1,0 +1,57 @@
+# Reviews
+
+## 2027-01-09, of 723441c
+The review found three bugs, all in rare cases, and none in the flights, scores or editing.
+
+### What was tried
+All of it was in the built program, on a terminal.
+- 24,000 random keys over 240 restarts, against a separate model of the rules and the physics. Every
+  saved file and best score matched.
+- 150 odd tables at the table and in a launch, from 80 by 20 to 250 by 70. Nothing panicked.
+- `r`, then each of some 30 keys, a paste or Ctrl-Z, and `r` again, both slowly and in one burst. Also
+  `rr` on the help page, in a launch, in pasted text, after a refused number and just after `q`.
+- A save cut short at every byte, doubled, with CRLF or a byte order mark, and with odd numbers.
+- A save with an odd name, reached through links, or removed, damaged or replaced during play. A
+  second game, a removed lock, a failing write, four signals, a closed terminal and 60 kills.
+- The largest save that the game writes, which opens in 0.7 s and takes 11 ms a key.
+
+### Bugs, worst first
+**1. A second game gets in, and its saved score is lost, if the file is moved and linked during play.**
+That's how one puts a file in a synced folder.
+- Input: with no saved game, start game A. In its state folder, run
+  `mv progress OTHER/progress; ln -s OTHER/progress progress`, where OTHER is another folder's full
+  path. Start game B, and type `ll90jjj59`, Enter, `q`. `--scores` now prints 610 kg. In A, type `+q`.
+- Right: B is refused, since the file is in use, or else A's save fails and says so, as it does when
+  the lock is removed. NOTES.md's rule 12 says that no second game costs me progress that was saved.
+- Seen: B starts, and A then saves over it. A never says "not saved", and both exit with 0. `--scores`
+  prints only "Mission 1, First Light: in progress" and A's table. The 610 kg and its table are gone.
+
+**2. The keypad's middle key doesn't withdraw the question, so `r`, that key, `r` starts a mission over.**
+It's the 5 among the keypad's arrows, with Num Lock off.
+- Input: `45`, Enter, `r`, the bytes `ESC [ E`, `r`. The same goes for that key's other forms,
+  `ESC O E` and the Linux console's `ESC [ G`, and for a function key that sends `ESC [ 42 ~`.
+- Right: the second `r` only asks again, and row 1 still lasts 45 s, as it does with `z` or F5 between
+  them. README.md and NOTES.md say that any other key withdraws the question, and rule 14 that nothing
+  but two presses in a row starts a mission over.
+- Seen: the mission is started over and saved. The 45 s and the undo step are gone.
+
+**3. A link into a missing folder is refused for a wrong reason.**
+- Input: in an empty folder that I may write, `ln -s sub/real link`, and then `--save link`. The same
+  goes for a `progress` that's such a link, as when its drive isn't mounted.
+- Right: the game makes `sub/real`, since NOTES.md says that a missing file is made with its folders,
+  or else it says that the folder is missing.
+- Seen: "orbit: link: can't follow its link: access is denied", and exit code 1. Nothing is lost, but
+  permissions aren't at fault: a link to a missing file in a folder that exists works.
+
+### For the owner to decide
+1. Should holding `r` down start a mission over? A keyboard's repeat looks like a second press, and the
+   fresh start is saved at once and can't be undone. `45`, Enter, `r`, and more `r`s from half a second
+   later lost the table.
+2. Should leaving check that the file is still there and sound? If it's removed or damaged during play,
+   and I quit with no further change, the game exits with 0 and no warning, and the next one is new or
+   refused. Only the tables that quitting prints are left.
+3. You've settled these two, but each can lose work without a word, so here is what they permit:
+   - A backup with a best of 610 kg, copied over the file while a new game is open, is replaced at the
+     next `+`, score and all.
+   - A table written into the file by hand, in a mission with no undo steps, is replaced as soon as `n`
+     reaches that mission, and `u` can't bring it back. It's kept only if it's that mission's best.
