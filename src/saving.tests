@@ -1,4 +1,6 @@
 // These tests play one game after another, with the real main, on a simulated machine.
+import file_details
+import io
 import extra/tui
 import server/scenarios {
   CommandResult, HostProcess, read_file, run_command, set_disk_fault, wait, write_file,
@@ -436,5 +438,37 @@ test "Ctrl-Z withdraws the question, and suspends the game as usual" {
     expect top_line(running).starts_with("Mission 1") and not screen(running).contains(question)
     press(running, "r")
     expect screen(running).contains(question) and shown_table(running).starts_with("51s")
+  })
+}
+
+// Changes files on the machine, as the player would from a shell.
+fn by_hand(change: fn() fails io.Error) {
+  scenarios.main_host().run_function(() => change() catch e { panic("{e}") })
+}
+
+fn move_and_link_save() {
+  by_hand(() => {
+    io.make_folders("sync")
+    io.rename("save", "sync/save")
+    file_details.make_symlink("sync/save", "save")
+  })
+}
+
+fn has_saved_win(arguments: Str) -> Bool {
+  run_command("--scores {arguments}").stdout
+    == "Mission 1, First Light: 610 kg left (par 800)\n  {winning_table}\n"
+}
+
+test "I don't save over a game that was played since I moved and linked my save" {
+  on_machine(() => {
+    first = start_game("--save save")
+    move_and_link_save()
+    play_and_quit(win, "--save save")
+    press(first, "+")
+    expect has_saved_win("--save save") and top_line(first).contains("not saved")
+    press(first, "q")
+    expect first.wait_for_exit(1s) == 1 and has_saved_win("--save save")
+    printed = "{opening_table.replace("50s 10°", "51s 10°")}\n"
+    expect screen(first).trim().ends_with("{printed}orbit: save: it was changed outside this game")
   })
 }
