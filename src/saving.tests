@@ -472,3 +472,46 @@ test "I don't save over a game that was played since I moved and linked my save"
     expect screen(first).trim().ends_with("{printed}orbit: save: it was changed outside this game")
   })
 }
+
+fn start_game_on_link(target: Path = "real") -> HostProcess {
+  by_hand(() => file_details.make_symlink(target, "link"))
+  start_game("--save link")
+}
+
+test "if I replace or remove the link that I started on, a restart has what I did next" {
+  on_machine(() => {
+    is_usual = each(false, true)
+    arguments = if is_usual { "" } else { "--save link" }
+    folder: Path = if is_usual { "/home/me/.local/state/orbit" } else { "/here" }
+    link: Path = if is_usual { "{folder}/progress" } else { "link" }
+    by_hand(() => {
+      io.make_folders(folder)
+      file_details.make_symlink("real", link)
+    })
+
+    running = start_game(arguments)
+    by_hand(() => if each(false, true) {
+      io.rename("{folder}/real", link)
+    } else {
+      io.remove(link)
+    })
+
+    press(running, "{win}q")
+    expect running.wait_for_exit(1s) == 0
+    expect top_line(start_game(arguments)).contains("best 610 kg")
+  })
+}
+
+test "an edited file that replaces my link is left alone, and I'm told, until I remove it" {
+  on_machine(() => {
+    running = start_game_on_link()
+    edited = read_file("real")?.replace("\nEnd", "\n End") else panic("there's a saved game")
+    by_hand(() => io.remove("link"))
+    write_file("link", edited)
+    press(running, win)
+    expect top_line(running).contains("not saved") and read_file("link") == edited
+    by_hand(() => io.remove("link"))
+    press(running, "q")
+    expect running.wait_for_exit(1s) == 0 and has_saved_win("--save link")
+  })
+}
