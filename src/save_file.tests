@@ -102,3 +102,169 @@ test "a power cut at any point leaves the old save or the new, and the new once 
   progress = open(place()).1.progress()
   expect progress == nudged(2) or not is_saved and progress == nudged(1)
 }
+
+// With so few places and players, random steps often meet at the same file.
+type Spot = home | beside | synced
+type Player = first | second
+
+fn Spot.place(self) -> Place {
+  match self {
+    :home => Place { folder: "/here", file: "/here/save" }
+    :beside => Place { folder: "/here", file: "/here/other" }
+    :synced => Place { folder: "/here/sync", file: "/here/sync/save" }
+  }
+}
+
+type Change =
+  | move(from: Spot, to: Spot)
+  | move_and_link(from: Spot, to: Spot)
+  | duplicate(from: Spot, to: Spot)
+  | link(at: Spot, to: Spot)
+  | rewrite(Spot)
+  | empty(Spot)
+  | remove(Spot)
+  | remove_lock(Spot)
+  | quit(Player)
+
+// After a change by hand, a player saves. One with no game open starts it on `named`.
+data Turn { change: Change, player: Player, named: Spot }
+
+type Entry = missing | link(Spot) | file(List<u8>)
+type Playing { named: Spot, file: SaveFile, last_seen: List<u8> }
+
+// A plain model of the disk and of who has which place, beside the real games.
+type World {
+  entries: Map<Spot, Entry> = Map(),
+  holders: Map<Spot, Player> = Map(),
+  games: Map<Player, Playing> = Map(),
+}
+
+fn World.at(self, spot: Spot) -> Entry { @entries.get(spot) else :missing }
+
+// Returns none if the links form a loop.
+fn World.follow(self, named: Spot) -> Spot? {
+  var spot = named
+  for _ in Spot.all {
+    :link(next) = @at(spot) else return spot
+    spot = next
+  }
+
+  none
+}
+
+fn World.contents(self, spot: Spot) -> List<u8> {
+  if @at(spot) is :file(contents) { contents } else { [] }
+}
+
+fn World.put(edit self, spot: Spot, entry: Entry) {
+  io.remove(spot.place().file)
+  match entry {
+    :missing => {}
+    :link(to) => file_details.make_symlink(to.place().file, spot.place().file)
+    :file(contents) => io.save(spot.place().file, contents)
+  }
+
+  @entries[spot] = entry
+}
+
+fn bytes_of(progress: Progress) -> List<u8> { save_text.write(progress).into_bytes() }
+
+fn World.change(edit self, change: Change) {
+  match change {
+    :move(from, to) | :move_and_link(from, to) => if from != to and @at(from) is not :missing {
+      io.rename(from.place().file, to.place().file)
+      @entries[to] = @at(from)
+      @put(from, if change is :move(_, _) { :missing } else { :link(to) })
+    }
+    :duplicate(from, to) => @put(to, @at(from))
+    :link(at, to) => @put(at, :link(to))
+    :rewrite(spot) => @put(spot, :file(bytes_of(nudged(-1))))
+    :empty(spot) => @put(spot, :file([]))
+    :remove(spot) => @put(spot, :missing)
+    :remove_lock(spot) => {
+      io.remove("{spot.place().file}.lock")
+      _ = @holders.swap_remove(spot)
+    }
+    :quit(player) => {
+      _ = @games.swap_remove(player)
+      @holders.retain((_, holder) => holder != player)
+    }
+  }
+}
+
+const in_use = "it's in use by another game"
+
+fn World.start(edit self, player: Player, named: Spot) {
+  spot = @follow(named) else {
+    expect open(named.place()) fails Problem { .. }
+    return
+  }
+
+  if @holders.has(spot) {
+    expect open(named.place()) fails Problem { reason: in_use }
+    return
+  }
+
+  if @at(spot) is :missing { @entries[spot] = :file(bytes_of(Game().progress())) }
+  @holders[spot] = player
+  @games[player] = Playing { named, file: open(named.place()).0, last_seen: @contents(spot) }
+}
+
+fn World.save(edit self, player: Player, progress: Progress) {
+  edit game = @games.get(player) else return
+  refusal: Text? = {
+    game.file.save(progress)
+    none
+  } catch problem {
+    problem.reason
+  }
+
+  (named, last_seen) = (game.named, copy game.last_seen)
+  if refusal is none { game.last_seen = bytes_of(progress) }
+
+  // Unless I'm told otherwise, a restart has what I saved.
+  expect refusal is not none or load(named.place().file) == progress
+
+  spot = @follow(named) else return
+  if @holders.get(spot) != player {
+    @holders.retain((_, holder) => holder != player)
+    if @holders.has(spot) {
+      expect refusal == in_use
+      return
+    }
+
+    if not @contents(spot).is_empty() and @contents(spot) != last_seen {
+      expect refusal == "it was changed outside this game"
+      return
+    }
+  }
+
+  expect refusal is none
+  @holders[spot] = player
+  @entries[spot] = :file(bytes_of(progress))
+}
+
+fn World.expect_same_disk(self) {
+  for spot in Spot.all {
+    file = spot.place().file
+    match @at(spot) {
+      :missing => expect not io.exists(file)
+      :link(to) => expect file_details.link_target(file) == to.place().file.display().bytes
+      :file(contents) => expect io.stat_no_follow(file)?.kind == :file and io.read(file) == contents
+    }
+  }
+}
+
+test "however files are moved and linked, a save goes where its name leads, and harms no other" (
+  turns: [Turn; 12],
+) {
+  io.make_folders("sync")
+  var world = World {}
+  world.start(:first, :home)
+  for at, turn in turns {
+    world.change(turn.change)
+    if not world.games.has(turn.player) { world.start(turn.player, turn.named) }
+    world.save(turn.player, nudged(i8(at + 1)))
+    world.expect_same_disk()
+  }
+}
