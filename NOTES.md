@@ -1,11 +1,13 @@
 # Notes
 
 ## Open questions
-1. Should starting a mission over also forget its best score? The ticket says "as in a new game", but
-   doesn't list the best score, and rule 5 says that it never goes down. For now the score and its
-   table stay, so `b` brings that table back and quitting prints it.
-2. Should a key that the game doesn't use, such as `z`, withdraw the question that `r` asks? For now
-   it does, since `r`, `z`, `r` isn't two presses in a row, and a fresh start can't be undone.
+1. Should a save that was moved away and back be checked, if the open game didn't save in between? If
+   a second game played it meanwhile, that looks just like a backup that I put in by hand, so for now
+   the first game's next save replaces it. Rule 12 could only cover this if such backups were refused
+   too.
+2. If the name goes back to a file that this game used earlier, should the game take it over? For now
+   it does only if the file matches the game's latest save, wherever that went. An older one counts
+   as changed outside this game.
 
 ## Rules that must always hold
 1. All three rockets fly exactly the table that I see.
@@ -28,6 +30,8 @@
     mission doesn't allow.
 14. Nothing but two presses of `r` in a row starts a mission over.
 15. Starting one mission over changes no other mission.
+16. If I quit and I'm not told that a save failed, a restart with the same save has my last change,
+    however I moved or linked the file before that change.
 
 ## Other rules
 - The planet has a radius of 700 km and doesn't spin. Its air ends at 70 km, and a lowest point of
@@ -75,13 +79,15 @@
   1's time, ends any run of nudges, and has no half-typed number.
 - A missing file is made as the game starts, with its folders, even for `--save FILE`. A variable
   that's empty counts as not set.
-- If the file is edited while a game is open, the game's next save replaces the edit, unless the edit
-  damaged the file. Then saves fail until it's mended or removed.
+- If the file is edited or replaced where it is while a game is open, the game's next save replaces
+  the edit, unless the edit damaged the file. Then saves fail until it's mended or removed.
 - A table that I wrote into the file isn't an edit. Only undo steps are, kept or lost, so `n` replaces
   such a table in a mission that has none.
 - A game holds a lock on FILE.lock, which stays there afterward. If FILE is a link, the lock is beside
   the file that it leads to. If the lock or its folder is removed during play, the next save makes it
-  again, but fails if another game has taken it or saved since.
+  again, and treats the file as being in a new place.
+- A save that finds its name leading to a new place gives up the old one, even if it then fails. Until
+  that save, another game can start on the new place, but not on the old.
 - The file's tables are scored in the order that I'd have typed them: the best, the undo steps from
   the oldest, and then the current one. A tie keeps the earlier table.
 - A file may have over 200 undo steps for a mission. They can all be undone, and the next save keeps

@@ -29,6 +29,25 @@ fn parse(contents: [u8]) -> Progress? {
   }
 }
 
+// Returns where the name leads now. Two games that reach one file by different links have to meet
+// at the same lock.
+fn follow(named: Place) -> Place {
+  found = io.stat_no_follow(named.file) catch e { fail cant_check_lock(e) }
+  if found?.kind != :link { return named }
+
+  file = file_details.resolve_link(named.file) catch e {
+    fail Problem { reason: "can't follow its link: {e.reason}" }
+  }
+
+  Place { ..named, file }
+}
+
+fn cant_check_lock(e: io.Error) -> Problem {
+  Problem { reason: "can't check its lock: {e.reason}" }
+}
+
+fn Place.lock_path(self) -> Path { "{@file}.lock" }
+
 // This keeps other games out until it's dropped, or the program ends in any way. It's on a file of
 // its own, since each save puts a new file in the old one's place.
 type Lock { _held: io.Lock, path: Path, stat: io.Stat? }
@@ -38,36 +57,40 @@ fn Lock.new(place: Place) -> Lock {
     fail Problem { reason: "can't make its folder: {e.reason}" }
   }
 
-  path: Path = "{place.file}.lock"
+  path = place.lock_path()
   Lock { _held: io.lock(path, 0s), path, stat: io.stat(path) } catch e {
     if e.reason is :busy { fail Problem { reason: "it's in use by another game" } }
     fail Problem { reason: "can't make its lock: {e.reason}" }
   }
 }
 
-// A lock whose file has been removed keeps nobody out.
-fn Lock.is_in_place(self) -> Bool {
-  now = io.stat(@path) catch e { fail Problem { reason: "can't check its lock: {e.reason}" } }
+// A lock whose file has been removed keeps nobody out. One that was moved along with the save is in
+// a new place, however the two paths are spelled.
+fn Lock.has_kept(self, place: Place) -> Bool { @is_at(place.lock_path()) and @is_at(@path) }
+
+fn Lock.is_at(self, path: Path) -> Bool {
+  now = io.stat(path) catch e { fail cant_check_lock(e) }
   now is some(found) and @stat is some(held) and found.is_same_file(held)
 }
 
-// `contents` is what this game last read or wrote.
-pub type SaveFile { place: Place, lock: Lock, contents: List<u8> }
+// The save is whatever its name leads to at each save.
+pub type SaveFile {
+  named: Place,
+  // This is none while the name leads to a place that this game couldn't take over.
+  lock: Lock?,
+  // What this game last read or wrote.
+  contents: List<u8>,
+}
 
 // Takes the file for this game alone, and returns it with the game that it holds.
 pub fn open(named: Place) -> (SaveFile, Game) {
   // What can't be read, such as a folder, gets no lock beside it.
   _ = read(named.file)
 
-  // Two games that reach one file by different links have to meet at the same lock.
-  file = file_details.resolve_link(named.file) catch e {
-    fail Problem { reason: "can't follow its link: {e.reason}" }
-  }
-
-  place = Place { ..named, file }
+  place = follow(named)
   lock = Lock(place)
-  found = read(file)
-  var opened = SaveFile { place, lock, contents: found else [] }
+  found = read(place.file)
+  var opened = SaveFile { named, lock, contents: found else [] }
   game = if parse(opened.contents) is some(progress) { Game.resume(progress) } else { Game() }
 
   // It's better to hear now that the file can't be made.
@@ -76,8 +99,14 @@ pub fn open(named: Place) -> (SaveFile, Game) {
 }
 
 pub fn SaveFile.save(edit self, progress: Progress) {
-  if not off_core(() => @lock.is_in_place()) { @lock = off_core(() => @lock_again()) }
-  @contents = off_core(() => @write(progress))
+  place = off_core(() => follow(@named))
+  if not off_core(() => @lock is some(lock) and lock.has_kept(place)) {
+    // Even if this fails, the old place is given up, so going back there is checked too.
+    @lock = none
+    @lock = off_core(() => @take_over(place))
+  }
+
+  @contents = off_core(() => @write(place, progress))
 }
 
 // Lets other tasks run while the disk works. The work is never abandoned, since a save could then
@@ -89,27 +118,27 @@ fn off_core<R: Owned>(work: concurrent fn() -> R fails Problem) -> R {
 }
 
 // Returns what it wrote.
-fn SaveFile.write(self, progress: Progress) -> List<u8> {
+fn SaveFile.write(self, place: Place, progress: Progress) -> List<u8> {
   // A damaged file is never written over.
   claim before io.save(file, _, _) {
     last read(file) returned was and ((was else []) == @contents or parse(was else []) returned _)
   }
 
   // The player may have edited the file since.
-  found = read(@place.file) else []
+  found = read(place.file) else []
   if found != @contents { _ = parse(found) }
 
   contents = save_text.write(progress).into_bytes()
-  io.save(@place.file, contents) catch e { fail Problem { reason: "can't write it: {e.reason}" } }
+  io.save(place.file, contents) catch e { fail Problem { reason: "can't write it: {e.reason}" } }
   contents
 }
 
-// Another game may have played while there was no lock, and then the file is left to it.
-fn SaveFile.lock_again(self) -> Lock {
-  lock = Lock(@place)
-  found = read(@place.file) else []
+// Another game may have played where this one had no lock, and then the file is left to it.
+fn SaveFile.take_over(self, place: Place) -> Lock {
+  lock = Lock(place)
+  found = read(place.file) else []
   if not found.is_empty() and found != @contents {
-    fail Problem { reason: "another game has saved it since" }
+    fail Problem { reason: "it was changed outside this game" }
   }
 
   lock

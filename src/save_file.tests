@@ -80,10 +80,46 @@ test "if my lock is removed, I don't save over a game that started since" {
   second.save(nudged(2))
   _ = take second
   for _ in 0..2 {
-    expect first.save(nudged(1)) fails Problem { reason: "another game has saved it since" }
+    expect first.save(nudged(1)) fails Problem { reason: "it was changed outside this game" }
   }
 
   expect load(place().file) == nudged(2)
+}
+
+test "a file that's moved along with its lock is in a new place, where an edit is left alone" {
+  var file = opened()
+  io.rename(place().file, "moved")
+  io.rename("{place().file}.lock", "moved.lock")
+  file_details.make_symlink("/here/moved", place().file)
+  io.save("moved", save_text.write(nudged(2)))
+  expect file.save(nudged(1)) fails Problem { reason: "it was changed outside this game" }
+  io.remove("moved")
+  file.save(nudged(1))
+  expect load("moved") == nudged(1)
+}
+
+test "a link that's spelled another way leads to the same place, where an edit is replaced" {
+  io.make_folders("state/orbit")
+  file_details.make_symlink("real", place().file)
+  var file = opened()
+  io.remove(place().file)
+  file_details.make_symlink("/here/state/orbit/real", place().file)
+  io.save(place().file, save_text.write(nudged(2)))
+  file.save(nudged(1))
+  expect load("state/orbit/real") == nudged(1)
+}
+
+test "once a save has been refused, moving the other game's file back doesn't get it saved over" {
+  var first = opened()
+  io.rename(place().file, "moved")
+  file_details.make_symlink("/here/moved", place().file)
+  var second = opened()
+  second.save(nudged(2))
+  expect first.save(nudged(1)) fails Problem { reason: "it's in use by another game" }
+  io.rename("moved", place().file)
+  expect first.save(nudged(1)) fails Problem { reason: "it was changed outside this game" }
+  second.save(nudged(3))
+  expect load(place().file) == nudged(3)
 }
 
 test "a power cut at any point leaves the old save or the new, and the new once it's saved" {

@@ -473,6 +473,45 @@ test "I don't save over a game that was played since I moved and linked my save"
   })
 }
 
+fn is_link(path: Path) -> Bool {
+  found = scenarios.main_host().run_function(() => io.stat_no_follow(path) catch e { panic("{e}") })
+  found?.kind == :link
+}
+
+test "a save that I move and link is taken over, and keeps other games out by either name" {
+  on_machine(() => {
+    running = start_game("--save save")
+    move_and_link_save()
+    running.type_text(win)
+    wait(1s)
+    expect not top_line(running).contains("not saved")
+    expect is_link("save") and has_saved_win("--save save")
+    for name in ["save", "sync/save"] {
+      expect run_command("--save {name}")
+        == CommandResult { exit_code: 1, stderr: "orbit: {name}: it's in use by another game\n" }
+    }
+  })
+}
+
+test "if one game saves a moved file just as another starts on it, only one of them has it" {
+  on_machine(() => {
+    first = start_game("--save save")
+    move_and_link_save()
+    exit_codes = simulate(only: [], () => {
+      second = scenarios.start_command("--save sync/save", has_terminal: true)
+      first.type_text("+")
+      wait(1m)
+      if second.exit_code() is none { second.type_text("{win}q") }
+      wait(1m)
+      first.type_text("q")
+      (first.wait_for_exit(1m), second.wait_for_exit(1m))
+    })
+
+    expect exit_codes == (1, 0) and has_saved_win("--save save")
+      or exit_codes == (0, 1) and shown_table(start_game("--save save")).starts_with("51s")
+  })
+}
+
 fn start_game_on_link(target: Path = "real") -> HostProcess {
   by_hand(() => file_details.make_symlink(target, "link"))
   start_game("--save link")
