@@ -554,3 +554,13 @@ test "an edited file that replaces my link is left alone, and I'm told, until I 
     expect running.wait_for_exit(1s) == 0 and has_saved_win("--save link")
   })
 }
+
+test "if the folder that my link leads to is removed, the next save makes it again" {
+  on_machine(() => {
+    by_hand(() => io.make_folders("sub"))
+    running = start_game_on_link("sub/real")
+    by_hand(() => io.remove_tree("sub"))
+    press(running, "{win}q")
+    expect running.wait_for_exit(1s) == 0 and is_link("link") and has_saved_win("--save link")
+  })
+}
