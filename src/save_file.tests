@@ -304,3 +304,34 @@ test "however files are moved and linked, a save goes where its name leads, and 
     world.expect_same_disk()
   }
 }
+
+// Makes drive/games/orbit, and returns each kind of name that leads through links to a file there.
+fn each_linked_place() -> Place {
+  io.make_folders("drive/games/orbit")
+  io.make_folders("home")
+  top: Path = if each(false, true) { "/here/drive" } else { "../drive" }
+  file_details.make_symlink("{top}/games/orbit/real", "home/to_file")
+  file_details.make_symlink("{top}/games/orbit", "home/to_folder")
+  file_details.make_symlink("{top}/games/", "home/to_games")
+  file_details.make_symlink("to_file", "home/to_link")
+  file_details.make_symlink("to_folder/real", "home/through_link")
+  file_details.make_symlink("home/to_file", "bare")
+  each(
+    Place { folder: "home", file: "home/to_file" },
+    Place { folder: "home", file: "home/to_link" },
+    Place { folder: "home", file: "home/through_link" },
+    Place { folder: "home/to_folder", file: "home/to_folder/real" },
+    Place { folder: "home/to_games/orbit", file: "home/to_games/orbit/real" },
+    Place { folder: ".", file: "bare" },
+  )
+}
+
+test "whatever links lead to my save, and whichever folder is removed, the next save is there" {
+  linked = each_linked_place()
+  var file = open(linked).0
+  removed: Path = each("drive", "drive/games", "drive/games/orbit")
+  io.remove_tree(removed)
+  file.save(nudged(1))
+  expect load(linked.file) == nudged(1) and load("drive/games/orbit/real") == nudged(1)
+  expect open(linked) fails Problem { reason: in_use }
+}
