@@ -86,6 +86,8 @@
 - A game holds a lock on FILE.lock, which stays there afterward. If FILE is a link, the lock is beside
   the file that it leads to. If the lock or its folder is removed during play, the next save makes it
   again, and treats the file as being in a new place.
+- During play, a save makes any missing folder that its name leads into, even through a link to a
+  folder, or a link that I've just made.
 - A save that finds its name leading to a new place gives up the old one, even if it then fails. Until
   that save, another game can start on the new place, but not on the old.
 - The file's tables are scored in the order that I'd have typed them: the best, the undo steps from

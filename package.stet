@@ -6,4 +6,4 @@ limits src/main.stet
   // --save can name a file anywhere, and no narrower line covers its folders and the lock beside it.
   may edit anything
   only src/save_file, test/run may use files
-  only src/save_file may use file_details.resolve_link
+  only src/save_file may use file_details.resolve_link, system.any_path, system.Path.parent

@@ -2,6 +2,7 @@
 import cores
 import file_details
 import io
+import system
 import tasks
 import ./game { Game, Progress }
 import ./save_text { Damage }
@@ -31,15 +32,50 @@ fn parse(contents: [u8]) -> Progress? {
 
 // Returns where the name leads now. Two games that reach one file by different links have to meet
 // at the same lock.
-fn follow(named: Place) -> Place {
+fn follow(named: Place, makes_folders: Bool) -> Place {
   found = io.stat_no_follow(named.file) catch e { fail cant_check_lock(e) }
-  if found?.kind != :link { return named }
+  {
+    if missing_linked_folder(named.file) is some(folder) {
+      if makes_folders { make_folders(folder) }
+    }
 
-  file = file_details.resolve_link(named.file) catch e {
+    if found?.kind != :link { return named }
+    Place { ..named, file: file_details.resolve_link(named.file) }
+  } catch io.Error(e) {
     fail Problem { reason: "can't follow its link: {e.reason}" }
   }
+}
 
-  Place { ..named, file }
+// Returns the folder that would hold this file, if it's missing and a link leads there.
+fn missing_linked_folder(file: Path) -> Path? {
+  folder = folder_of(try past_broken_links(file))
+  if io.stat(folder) is none { folder } else { none }
+}
+
+// If a link on the way to this path leads to nothing, returns the path with its target in its
+// place. `resolve_link` can't do that, since it refuses a link into a missing folder. A loop of
+// links ends the search, as `stat` fails on it.
+fn past_broken_links(path: Path) -> Path? {
+  if io.stat(path) is not none { return none }
+  next = if io.exists(path) {
+    join(folder_of(path), file_details.link_target(path))
+  } else {
+    join(try past_broken_links(try path.parent()), (try path.name()).bytes)
+  }
+
+  past_broken_links(next) else next
+}
+
+fn folder_of(path: Path) -> Path { path.parent() else "." }
+
+// The player's own links may lead anywhere.
+fn join(folder: Path, rest: [u8]) -> Path {
+  text = system.decode_file_name(rest)
+  system.any_path(if text.starts_with("/") { text } else { "{folder.display()}/{text}" })
+}
+
+fn make_folders(folder: Path) {
+  io.make_folders(folder) catch e { fail Problem { reason: "can't make its folder: {e.reason}" } }
 }
 
 fn cant_check_lock(e: io.Error) -> Problem {
@@ -53,10 +89,7 @@ fn Place.lock_path(self) -> Path { "{@file}.lock" }
 type Lock { _held: io.Lock, path: Path, stat: io.Stat? }
 
 fn Lock.new(place: Place) -> Lock {
-  io.make_folders(place.folder) catch e {
-    fail Problem { reason: "can't make its folder: {e.reason}" }
-  }
-
+  make_folders(place.folder)
   path = place.lock_path()
   Lock { _held: io.lock(path, 0s), path, stat: io.stat(path) } catch e {
     if e.reason is :busy { fail Problem { reason: "it's in use by another game" } }
@@ -87,7 +120,7 @@ pub fn open(named: Place) -> (SaveFile, Game) {
   // What can't be read, such as a folder, gets no lock beside it.
   _ = read(named.file)
 
-  place = follow(named)
+  place = follow(named, makes_folders: false)
   lock = Lock(place)
   found = read(place.file)
   var opened = SaveFile { named, lock, contents: found else [] }
@@ -99,7 +132,7 @@ pub fn open(named: Place) -> (SaveFile, Game) {
 }
 
 pub fn SaveFile.save(edit self, progress: Progress) {
-  place = off_core(() => follow(@named))
+  place = off_core(() => follow(@named, makes_folders: true))
   if not off_core(() => @lock is some(lock) and lock.has_kept(place)) {
     // Even if this fails, the old place is given up, so going back there is checked too.
     @lock = none
