@@ -564,3 +564,20 @@ test "if the folder that my link leads to is removed, the next save makes it aga
     expect running.wait_for_exit(1s) == 0 and is_link("link") and has_saved_win("--save link")
   })
 }
+
+test "a link into a missing folder is refused for that reason, until the folder is there" {
+  on_machine(() => {
+    by_hand(() => file_details.make_symlink("sub/real", "link"))
+    expect run_command("--save link") == CommandResult {
+      exit_code: 1,
+      stderr: "orbit: link: it leads to a folder that's missing\n",
+    }
+
+    by_hand(() => {
+      expect io.list_names(".") == ["link"]
+      io.make_folders("sub")
+    })
+
+    expect shown_table(start_game("--save link")) == opening_table
+  })
+}
