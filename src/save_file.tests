@@ -335,3 +335,18 @@ test "whatever links lead to my save, and whichever folder is removed, the next 
   expect load(linked.file) == nudged(1) and load("drive/games/orbit/real") == nudged(1)
   expect open(linked) fails Problem { reason: in_use }
 }
+
+test "whatever links lead to my save, a missing folder is given as the reason, and isn't made" {
+  linked = each_linked_place()
+  removed: Path = each("drive", "drive/games", "drive/games/orbit")
+  io.remove_tree(removed)
+  changes = Fs.changes_tried
+  expect open(linked) fails Problem { reason: "it leads to a folder that's missing" }
+  expect Fs.changes_tried == changes
+}
+
+test "a link into a folder that I may not enter is still blamed on access" {
+  linked = each_linked_place()
+  file_details.chmod("drive", 0)
+  expect open(linked) fails Problem { reason: "can't read it: access is denied" }
+}
