@@ -78,7 +78,8 @@
 - Undo has no limit while I play, so older steps are only lost at a restart. A restart selects row
   1's time, ends any run of nudges, and has no half-typed number.
 - A missing file is made as the game starts, with its folders, even for `--save FILE`. A variable
-  that's empty counts as not set.
+  that's empty counts as not set. A folder that a link leads into isn't made then, even if the link
+  is a folder above the file. `--scores` takes such a save as a new game, and prints nothing.
 - If the file is edited or replaced where it is while a game is open, the game's next save replaces
   the edit, unless the edit damaged the file. Then saves fail until it's mended or removed.
 - A table that I wrote into the file isn't an edit. Only undo steps are, kept or lost, so `n` replaces

@@ -36,7 +36,11 @@ fn follow(named: Place, makes_folders: Bool) -> Place {
   found = io.stat_no_follow(named.file) catch e { fail cant_check_lock(e) }
   {
     if missing_linked_folder(named.file) is some(folder) {
-      if makes_folders { make_folders(folder) }
+      if not makes_folders {
+        fail Problem { reason: "it leads to a folder that's missing" }
+      }
+
+      make_folders(folder)
     }
 
     if found?.kind != :link { return named }
@@ -120,6 +124,7 @@ pub fn open(named: Place) -> (SaveFile, Game) {
   // What can't be read, such as a folder, gets no lock beside it.
   _ = read(named.file)
 
+  // A link's folder may be missing because its drive isn't mounted.
   place = follow(named, makes_folders: false)
   lock = Lock(place)
   found = read(place.file)

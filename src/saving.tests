@@ -574,7 +574,7 @@ test "a link into a missing folder is refused for that reason, until the folder 
     }
 
     by_hand(() => {
-      expect io.list_names(".") == ["link"]
+      expect io.list_names(".") == ["data", "link"]  // The machine starts with a data folder.
       io.make_folders("sub")
     })
 
