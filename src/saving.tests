@@ -581,3 +581,15 @@ test "a link into a missing folder is refused for that reason, until the folder 
     expect shown_table(start_game("--save link")) == opening_table
   })
 }
+
+test "a key that the terminal library has no name for withdraws the question too" {
+  on_machine(() => {
+    running = start_game(each("", "--no-save"))
+    keys = ["45\r", "r", each("\x1b[E", "\x1bOE", "\x1b[G", "\x1b[42~"), "r"]
+    for burst in if each(false, true) { keys.map(key => "{key}") } else { [keys.join("")] } {
+      press(running, burst)
+    }
+
+    expect screen(running).contains(question) and shown_table(running).starts_with("45s")
+  })
+}
