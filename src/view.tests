@@ -560,6 +560,39 @@ test "whatever key comes between two presses of r, the second only asks again" {
   expect game_after("+r{between}r") == game_after("+r")
 }
 
+fn ascii(from: u8, to: u8) -> List<Text> {
+  List.filled_by(to - from + 1, at => "{Char(u8(from + at))}")
+}
+
+// Returns every single byte and short escape sequence that a key might send, whether or not the
+// game or its library knows it. Some are cut short.
+fn keys_but_r() -> List<Text> {
+  var keys = ascii(0, 127).filter(key => key != "r")
+  for start in ["\x1b[", "\x1bO", "\x1b[1;2", "\x1b[["] {
+    keys.append(ascii(' ', '~').map(end => start + end))
+  }
+
+  keys + List.filled_by(64, number => "\x1b[{number}~") + ["\x1b[57427u", "\u{fffd}"]
+}
+
+test "no key but r leaves the question standing, whatever it sends" {
+  asked = game_after("45\rr")
+  notices = [question, "This mission was started over."]
+  expect keys_but_r().filter(key => {
+    game = game_after(key, from: asked)
+    game.is_asking or notices.has(game.notice)
+  }) == []
+}
+
+test "no printable key but r asks the question, so an r after one doesn't start over" {
+  edited = game_after("45\r")
+  for key in ascii(' ', '~').filter(key => key != "r") {
+    expect not screen_after("45\r{key}").contains(question)
+    expect game_after("{key}r", from: edited).attempts
+      == game_after("{key}\r", from: edited).attempts
+  }
+}
+
 test "every other key of the game withdraws the question, and does its usual job" {
   start = keys_for(:cloud_atlas, solution(:the_eye)) + "\r]kh"
   (before, asked) = (game_after(start), game_after(start + "r"))
