@@ -81,9 +81,10 @@ pub fn show(edit app: App, saving: Saving = :off) {
 }
 
 // Some keys give no action, such as Ctrl-Z, but they too come between two presses of r. Watching
-// for them costs a pass for each key, so it's only done while the question shows.
+// for them costs a pass for each key, so it's only done while the question shows. Unlike
+// `intercept_keys`, `on_event` also sees keys that the library has no name for.
 fn withdraw_at_other_keys(edit game: Game) {
-  ui.intercept_keys(event => {
+  ui.on_event(event => {
     if event is not :key(:char('r'), :plain) { game.apply(:cancel) }
     false
   })
