@@ -33,7 +33,7 @@ fn parse(contents: [u8]) -> Progress? {
 // Returns where the name leads now. Two games that reach one file by different links have to meet
 // at the same lock.
 fn follow(named: Place, makes_folders: Bool) -> Place {
-  found = io.stat_no_follow(named.file) catch e { fail cant_check_lock(e) }
+  found = file_details.metadata(named.file, follow: false) catch e { fail cant_check_lock(e) }
   {
     if missing_linked_folder(named.file) is some(folder) {
       if not makes_folders {

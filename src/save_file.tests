@@ -72,6 +72,16 @@ test "a save replaces a sound edit, and brings back a file or folder that was re
   expect load(place().file) == nudged(1) and open(place()) fails Problem { .. }
 }
 
+test "a save with no link isn't blamed on one, if its folder is replaced or closed to me" {
+  var file = opened()
+  file_details.chmod("state", 0)
+  expect file.save(nudged(1)) fails Problem { reason: "can't check its lock: access is denied" }
+  file_details.chmod("state", 0o700)
+  io.remove_tree("state/orbit")
+  io.save("state/orbit", "")
+  expect file.save(nudged(1)) fails Problem { reason: "can't make its folder: it isn't a folder" }
+}
+
 test "if my lock is removed, I don't save over a game that started since" {
   var first = opened()
   io.remove("{place().file}.lock")
