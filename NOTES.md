@@ -64,8 +64,9 @@
 - Going on to a mission that has no edits brings the current table along, cut to the rows allowed.
   A mission that has lost older undo steps counts as edited until it's started over.
 - At the table, `r` is a command that says "Press r again to start this mission over." Any other key
-  withdraws the question and does its usual job, even Ctrl-Z. The question isn't saved. An `r` that
-  a refused number stops doesn't ask, so it isn't the first of the two.
+  withdraws the question and does its usual job, even Ctrl-Z. So does a paste, or a sequence that the
+  game doesn't know. The question isn't saved. An `r` that a refused number stops doesn't ask, so it
+  isn't the first of the two.
 - The second `r` gives the mission the table that it has in a new game, with row 1's time selected,
   nothing to undo and no edits. It says "This mission was started over.", and a third `r` only asks
   again. On the help page, during a launch and in a terminal that's too small, `r` does nothing.
@@ -73,24 +74,22 @@
 - A line feed (Ctrl-J) does just what Enter does, on every screen.
 - Every mission is open from the start.
 - Quitting prints each mission's best table, and its current one if that's different and has edits.
-- Every change is saved within a second, and before the game ends or is suspended. Choosing a cell
-  or typing digits isn't a change, and a game with no changes leaves the file as it was.
+- Every change is saved within a second, and before the game ends or is suspended, unless a signal's
+  5 s run out first. Choosing a cell or typing digits isn't a change, and a game with no changes
+  leaves the file as it was.
 - Undo has no limit while I play, so older steps are only lost at a restart. A restart selects row
   1's time, ends any run of nudges, and has no half-typed number.
 - A missing file is made as the game starts, with its folders, even for `--save FILE`. A variable
   that's empty counts as not set. A folder that a link leads into isn't made then, even if the link
   is a folder above the file. `--scores` takes such a save as a new game, and prints nothing.
-- If the file is edited or replaced where it is while a game is open, the game's next save replaces
-  the edit, unless the edit damaged the file. Then saves fail until it's mended or removed.
-- A table that I wrote into the file isn't an edit. Only undo steps are, kept or lost, so `n` replaces
-  such a table in a mission that has none.
 - A game holds a lock on FILE.lock, which stays there afterward. If FILE is a link, the lock is beside
   the file that it leads to. If the lock or its folder is removed during play, the next save makes it
   again, and treats the file as being in a new place.
 - During play, a save makes any missing folder that its name leads into, even through a link to a
   folder, or a link that I've just made.
 - A save that finds its name leading to a new place gives up the old one, even if it then fails. Until
-  that save, another game can start on the new place, but not on the old.
+  that save, another game can start on the new place, but not on the old. A folder that I move whole,
+  lock and all, and leave a link to, is still the same place.
 - The file's tables are scored in the order that I'd have typed them: the best, the undo steps from
   the oldest, and then the current one. A tie keeps the earlier table.
 - A file may have over 200 undo steps for a mission. They can all be undone, and the next save keeps

@@ -1,4 +1,6 @@
 # Reviews
+Bugs 1 to 5 below have since been fixed, and the owner has settled the questions. README.md gives the
+limits that remain.
 
 ## 2027-01-09, of 723441c
 The review found three bugs, all in rare cases, and none in the flights, scores or editing.
