@@ -1,4 +1,4 @@
-import ./helpers { row, solution }
+import ./helpers { opening, row, solution }
 import ./rocket { Rocket }
 
 test "the opening table gives each rocket a different fate" {
@@ -37,7 +37,7 @@ test "undo returns to each checkpoint, and keeps the best score" {
   attempt.set_rows(solution(:first_light))
 
   expect attempt.undo() and attempt.plan.rows == [row(1, 0, 0)]
-  expect attempt.undo() and attempt.plan.rows == opening_rows
+  expect attempt.undo() and attempt.plan.rows == opening
   expect not attempt.undo() and attempt.best?.fuel == 938
 }
 

@@ -1,6 +1,7 @@
 import random
-import ./helpers { row, solution }
+import ./helpers { opening, row, solution }
 import ./mission { fly_all }
+import /test/expected
 
 const down = Action.move(1, 0)
 const right = Action.move(0, 1)
@@ -202,8 +203,8 @@ const twice: List<Action> = [:start_over, :start_over]
 test "starting over asks first, and a third time only asks again" {
   edits: List<Action> = [down, right, :nudge(1)]
   asked = after(edits + [:start_over])
-  expect asked.notice == question and asked.attempts == after(edits).attempts
-  expect after(edits + twice) == Game { ..Game(), notice: "This mission was started over." }
+  expect asked.notice == expected.question and asked.attempts == after(edits).attempts
+  expect after(edits + twice) == Game { ..Game(), notice: expected.started_over }
   expect after(edits + twice + [:start_over]) == after([:start_over])
 }
 
@@ -238,7 +239,7 @@ test "a refused number stops the question, so it takes two more to start over" {
   mistyped: List<Action> = [:nudge(1), :digit(0)]
   expect after(mistyped + [:start_over]).notice == "Time goes from 1 to 999."
   game = after(mistyped + twice)
-  expect game.notice == question and game.rows()[0].seconds == 51
+  expect game.notice == expected.question and game.rows()[0].seconds == 51
 }
 
 test "a mission that had lost undo steps takes a table again once it's started over" {
@@ -248,7 +249,7 @@ test "a mission that had lost undo steps takes a table again once it's started o
   expect game.rows()[0].seconds == 51 and not restarted(game).attempt().is_edited()
 }
 
-// A plain model of the rules in NOTES.md. It shares only the scoring with the game.
+// A plain model of the rules in README.md and NOTES.md. It shares only the scoring with the game.
 type Cells = List<List<Int>>
 
 data ModelWork {
@@ -272,9 +273,10 @@ data Model {
 }
 
 const ranges = [(1, 999), (0, 180), (0, 100)]
-const opening_cells: Cells = [[50, 10, 92], [60, 40, 80], [120, 90, 0], [50, 90, 55]]
 
 fn cells_of(rows: [Row]) -> Cells { rows.map(line => [line.seconds, line.tilt, line.throttle]) }
+
+fn opening_cells(mission: Int) -> Cells { cells_of(opening.first_items(7 - mission)) }
 
 fn Model.cells(self) -> Cells { @works[@mission].cells }
 
@@ -367,7 +369,7 @@ fn Model.apply(edit self, action: Action) {
       if @requests % 2 == 0 {
         (@works[@mission].past, @works[@mission].has_lost_steps) = ([], false)
         (@row, @column) = (0, 0)
-        @show(opening_cells.first_items(7 - @mission))
+        @show(opening_cells(@mission))
       }
     }
   }
@@ -407,10 +409,7 @@ const model_actions: List<Action> = [
 test "the game agrees with a plain model, in every mission's table and best score" (seed: u64) {
   start = each(copy Game().rows(), solution(:storm_watch), solution(:the_eye))
   var game = playing(:first_light, start), rng = random.new(seed)
-  var model = Model {
-    works: Game().attempts.map(attempt => ModelWork { cells: cells_of(attempt.plan.rows) }),
-  }
-
+  var model = Model { works: List.filled_by(5, at => ModelWork { cells: opening_cells(at) }) }
   model.show(cells_of(start))
   for _ in 0..60 {
     action = model_actions[rng.below(model_actions.size)]
@@ -423,7 +422,7 @@ test "the game agrees with a plain model, in every mission's table and best scor
 
     expect (Int(game.mission), game.row, Int(game.field))
       == (model.mission, model.row, model.column)
-    expect (game.notice == question) == (model.requests % 2 == 1)
+    expect (game.notice == expected.question) == (model.requests % 2 == 1)
     expect game.typed == model.digits.map(digit => "{digit}").join("")
     for at, attempt in game.attempts {
       expect cells_of(attempt.plan.rows) == model.works[at].cells

@@ -5,6 +5,8 @@ pub fn row(seconds: Seconds, tilt: Tilt, throttle: Throttle) -> Row {
   Row { seconds, tilt, throttle }
 }
 
+pub const opening: List<Row> = [row(50, 10, 92), row(60, 40, 80), row(120, 90, 0), row(50, 90, 55)]
+
 // Returns a table that beats the mission's par.
 pub fn solution(mission: Mission) -> List<Row> {
   match mission {

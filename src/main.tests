@@ -2,6 +2,7 @@
 import sockets { FakeSignals }
 import system { FakeDisk, FakeEnv, FakeLog, FakeStdin, FakeStdout }
 import unix { FakeTerminal }
+import /test/expected { printed_win, win, win_but_for_enter }
 
 with Env = FakeEnv { vars: Map.of_pairs([("HOME", "/home/me")]) },
   Fs, Disk, FileInfo, FileControl = FakeDisk.new(),
@@ -22,19 +23,15 @@ test "q quits, and the terminal is put back" {
 
 test "the player's table is printed at the end, even after Ctrl-C" {
   run_as_written()
-  Stdin.after(1s, "ll--jjj59\r")
+  Stdin.after(1s, win)
   Stdin.after(2s, each("q", "\x03"))
   _ = main()
-  expect Stdout.out.ends_with("""
-    Mission 1, First Light: 610 kg left (par 800)
-      50s 10° 90% | 60s 40° 80% | 120s 90° 0% | 50s 90° 59%
-
-    """)
+  expect Stdout.out.ends_with(printed_win)
 }
 
 test "a winning number that's typed just before q is scored and printed" {
   run_as_written()
-  Stdin.after(1s, "ll--jjj59q")
+  Stdin.after(1s, "{win_but_for_enter}q")
   expect main() == 0 and Stdout.out.contains("Mission 1, First Light: 610 kg left")
 }
 

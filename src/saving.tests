@@ -6,6 +6,7 @@ import server/scenarios {
   CommandResult, HostProcess, read_file, run_command, set_disk_fault, wait, write_file,
 }
 import ./main as orbit
+import /test/expected { opening_table, printed_win, question, started_over, win, winning_table }
 
 with scenarios
 
@@ -14,9 +15,6 @@ fn on_machine(scene: fn()) {
 }
 
 const usual_file = "/home/me/.local/state/orbit/progress"
-const win = "ll90jjj59\r"
-const opening_table = "50s 10° 92% | 60s 40° 80% | 120s 90° 0% | 50s 90° 55%"
-const winning_table = "50s 10° 90% | 60s 40° 80% | 120s 90° 0% | 50s 90° 59%"
 
 fn start_game(arguments: Str = "") -> HostProcess {
   running = scenarios.start_command(arguments, has_terminal: true)
@@ -327,9 +325,7 @@ test "--scores works while a game is open" {
   on_machine(() => {
     press(start_game(), win)
     wait(1s)
-    expect run_command("--scores") == CommandResult {
-      stdout: "Mission 1, First Light: 610 kg left (par 800)\n  {winning_table}\n",
-    }
+    expect run_command("--scores") == CommandResult { stdout: printed_win }
   })
 }
 
@@ -359,8 +355,6 @@ test "Ctrl-Z saves before it suspends the game" {
   })
 }
 
-const question = "Press r again to start this mission over."
-
 test "r asks, and a second r leaves the mission as in a new game" {
   on_machine(() => {
     running = start_game()
@@ -368,7 +362,7 @@ test "r asks, and a second r leaves the mission as in a new game" {
     expect screen(running).contains(question)
     expect shown_table(running) == "50s 10° 92% | 120s 91° 0% | 50s 90° 55%"
     press(running, "r")
-    expect screen(running).contains("This mission was started over.")
+    expect screen(running).contains(started_over)
     expect shown_table(running) == opening_table
     press(running, "7")
     expect shown_table(running).starts_with("7_ 10° 92%")
@@ -420,8 +414,7 @@ test "a fresh start is saved within a second, with my best score and its table" 
     first.type_text("rr")
     wait(1s)
     first.signal(:kill)
-    expect run_command("--scores").stdout
-      == "Mission 1, First Light: 610 kg left (par 800)\n  {winning_table}\n"
+    expect run_command("--scores").stdout == printed_win
     again = start_game()
     expect shown_table(again) == opening_table and top_line(again).contains("best 610 kg")
     press(again, "b")
@@ -455,8 +448,7 @@ fn move_and_link_save() {
 }
 
 fn has_saved_win(arguments: Str) -> Bool {
-  run_command("--scores {arguments}").stdout
-    == "Mission 1, First Light: 610 kg left (par 800)\n  {winning_table}\n"
+  run_command("--scores {arguments}").stdout == printed_win
 }
 
 test "I don't save over a game that was played since I moved and linked my save" {

@@ -1,14 +1,12 @@
 // A Session runs the view with no terminal.
 import extra/tui { Frame, Style }
-import ./helpers { row, solution }
+import ./helpers { opening, row, solution }
 import ./rocket { Rocket }
 import ./timetable { Row }
+import /test/expected { question, started_over, win, win_but_for_enter }
 
 const down = "\x1b[B"
 const right = "\x1b[C"
-
-// Two edits to the opening table that win the first mission.
-const winning_keys = "ll--jjj59\r"
 
 fn render(edit session: ui.Session, edit app: App) -> Frame {
   session.render((edit provider) => with ui.View = edit provider { show(edit app) })
@@ -42,8 +40,9 @@ test "the opening screen shows the mission, and every row's result for each rock
 
 test "one key changes the flights at once, and a winning table scores" {
   expect not screen_after("ll-").contains("breaks up")
-  screen = screen_after(winning_keys)
+  screen = screen_after(win)
   expect screen.count("✓ in orbit") == 3 and screen.contains("best 610 kg")
+  expect screen_after("ll--jjj++++") == screen
 }
 
 test "the selected cell is highlighted, and shows what's being typed" {
@@ -65,7 +64,7 @@ test "the same table gives the same screen, however it was reached" {
 
 test "the advice follows the table" {
   expect screen_after("").contains("Light breaks up in row 2.")
-  expect screen_after(winning_keys).contains("All in orbit, with 610 kg left at worst.")
+  expect screen_after(win).contains("All in orbit, with 610 kg left at worst.")
 }
 
 test "a refused number is explained" {
@@ -243,7 +242,7 @@ test "each mission's heading, table and chart give its own limits" {
 }
 
 test "the best score in the heading is the mission's own" {
-  keys = winning_keys + "n"
+  keys = win + "n"
   expect not screen_after(keys).contains("best ")
     and screen_after(keys + "p").contains("best 610 kg")
 }
@@ -357,13 +356,13 @@ test "every key does its own action" {
 }
 
 test "b brings back the best table, and its score stays through a visit to another mission" {
-  expect screen_after(winning_keys + "x" + each("", "np", "p") + "bj") == screen_after(winning_keys)
+  expect screen_after(win + "x" + each("", "np", "p") + "bj") == screen_after(win)
 }
 
 test "Space enters the number that's being typed, and the launch flies it" {
   expect screen_after("ll77 ").contains("Row 1: tilt 10°, throttle 77%")
-  expect last_frame_of_launch("ll--jjj59 ").text().count("✓ in orbit") == 3
-  expect screen_after("ll--jjj59  ") == screen_after(winning_keys)
+  expect last_frame_of_launch("{win_but_for_enter} ").text().count("✓ in orbit") == 3
+  expect screen_after("{win_but_for_enter}  ") == screen_after(win)
 }
 
 test "a refused number stops the launch, and a second Space flies the old value" {
@@ -372,12 +371,12 @@ test "a refused number stops the launch, and a second Space flies the old value"
 }
 
 test "asking for help or quitting enters the number that's being typed" {
-  expect game_after("ll--jjj59" + each("?", "q")) == game_after(winning_keys)
+  expect game_after(win_but_for_enter + each("?", "q")) == game_after(win)
 }
 
 test "quitting enters the number even if the terminal has shrunk since it was typed" {
   var app = App(), session = ui.Session.new((80, 24))
-  session.send_keys("ll--jjj59")
+  session.send_keys(win_but_for_enter)
   _ = render(edit session, edit app)
   session.resize(each((79, 24), (80, 19)))
   session.send_keys("q")
@@ -396,8 +395,6 @@ test "a stress of over 100 kPa doesn't run into the speed" {
   rows = [row(90, 0, 100), row(432, 180, 0), row(5, 90, 0)]
   expect screen_after(keys_for(:first_light, rows) + "\r").contains(" 120.5")
 }
-
-const opening: List<Row> = [row(50, 10, 92), row(60, 40, 80), row(120, 90, 0), row(50, 90, 55)]
 
 test "a refused number stops u from undoing an earlier edit" {
   game = game_after("ll90\rjjj590u")
@@ -496,7 +493,7 @@ test "it makes no difference how my terminal sends a key, whatever I'm doing" {
 }
 
 test "nudging a cell and back doesn't keep my winning table out of that mission" {
-  game = game_after("n+-pll90jjj59\rn")
+  game = game_after("n+-p{win}n")
   expect game.mission is :cloud_atlas
   expect game.rows() == [row(50, 10, 90), opening[1], opening[2], row(50, 90, 59)]
 }
@@ -523,8 +520,6 @@ test "a row of 1 s can't be split, and one of 2 s can" {
 test "a full table is the reason given, even for a row of 1 s" {
   expect game_after("aaa1a").notice == "This mission allows only 7 rows."
 }
-
-const question = "Press r again to start this mission over."
 
 test "r ends a run of nudges, and a nudge withdraws its question" {
   expect game_after("-r-r").rows()[0].seconds == 48 and screen_after("-r-r").contains(question)
@@ -577,7 +572,7 @@ fn keys_but_r() -> List<Text> {
 
 test "no key but r leaves the question standing, whatever it sends" {
   asked = game_after("45\rr")
-  notices = [question, "This mission was started over."]
+  notices = [question, started_over]
   expect keys_but_r().filter(key => {
     game = game_after(key, from: asked)
     game.is_asking or notices.has(game.notice)

@@ -9,6 +9,7 @@ import net
 import settings
 import tasks
 import extra/tui
+import ./expected { opening_table, question, started_over, win }
 
 const save: Path = "state/orbit/progress"
 
@@ -51,7 +52,7 @@ fn win_and_fly_longest_table() {
   terminal = Exec.stream(child, :input) else panic("it has no terminal")
   var screen = tui.Pane.new(80, 24, 0)
   wait_for(terminal, edit screen, "breaks up")
-  terminal.add("ll--jjj59\r".bytes)
+  terminal.add(win.bytes)
   wait_for(terminal, edit screen, "best 610 kg")
 
   // A first row of 999 s straight up escapes, so all seven rows are flown to their ends.
@@ -111,12 +112,12 @@ fn start_a_mission_over() {
   var screen = tui.Pane.new(80, 24, 0)
   wait_for(terminal, edit screen, "7  99:54 799s")
   terminal.add("nr".bytes)
-  wait_for(terminal, edit screen, "Press r again to start this mission over.")
+  wait_for(terminal, edit screen, question)
   terminal.add("r".bytes)
-  wait_for(terminal, edit screen, "This mission was started over.")
+  wait_for(terminal, edit screen, started_over)
   terminal.add("q".bytes)
   expect_clean_end(child, terminal)
-  fresh = "Mission 2\nTable\n  50s 10° 92% | 60s 40° 80% | 120s 90° 0% | 50s 90° 55%\n\nMission 3"
+  fresh = "Mission 2\nTable\n  {opening_table}\n\nMission 3"
   if io.read_text(save).cut_text(fresh).1 != others { panic("it didn't save just the fresh start") }
 }
 
