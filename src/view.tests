@@ -1,5 +1,5 @@
-// A Session runs the view with no terminal.
 import extra/tui { Frame, Style }
+import ./driver { Driver, game_after, keys_for, screen_after }
 import ./helpers { opening, row, solution }
 import ./rocket { Rocket }
 import ./timetable { Row }
@@ -8,18 +8,7 @@ import /test/expected { question, started_over, win, win_but_for_enter }
 const down = "\x1b[B"
 const right = "\x1b[C"
 
-fn render(edit session: ui.Session, edit app: App) -> Frame {
-  session.render((edit provider) => with ui.View = edit provider { show(edit app) })
-}
-
-// Returns the screen after these keys are typed.
-fn frame_after(keys: Str, size: (Int, Int) = (80, 24)) -> Frame {
-  var app = App(), session = ui.Session.new(size)
-  session.send_keys(keys)
-  render(edit session, edit app)
-}
-
-fn screen_after(keys: Str) -> Text { frame_after(keys).text() }
+const smallest = (80, 20)
 
 test "the opening screen shows the mission, and every row's result for each rocket" {
   screen = screen_after("")
@@ -46,9 +35,9 @@ test "one key changes the flights at once, and a winning table scores" {
 }
 
 test "the selected cell is highlighted, and shows what's being typed" {
-  expect ui.highlighted_text(frame_after("{down}{right}")).trim() == "40°"
-  expect ui.highlighted_text(frame_after("{down}{right}]+[-=")).trim() == "41°"
-  expect ui.highlighted_text(frame_after("123\x7f")).trim() == "12_"
+  expect ui.highlighted_text(Driver("{down}{right}").frame).trim() == "40°"
+  expect ui.highlighted_text(Driver("{down}{right}]+[-=").frame).trim() == "41°"
+  expect ui.highlighted_text(Driver("123\x7f").frame).trim() == "12_"
   expect screen_after("1200").contains("1   0:00 1200  10°")
 }
 
@@ -72,20 +61,17 @@ test "a refused number is explained" {
 }
 
 test "a small terminal is told what it needs, and takes no edits unseen" {
-  var app = App(), session = ui.Session.new(each((79, 24), (80, 19)))
-  session.send_keys("xq")
-  _ = render(edit session, edit app)
-  expect app.game.rows().size == 4 and session.has_quit()
-  expect frame_after("", (79, 24)).text().contains("at least 80 by 20")
+  driver = Driver("xq", size: each((79, 24), (80, 19)))
+  expect driver.app.game.rows().size == 4 and driver.has_quit()
+  expect Driver(size: (79, 24)).screen().contains("at least 80 by 20")
 }
 
 test "no keys break the screen" (choices: [u8; 16]) {
-  var app = App(), session = ui.Session.new((80, 24))
-  _ = render(edit session, edit app)
+  var driver = Driver()
   for choice in choices {
-    events = session.active_events().filter(event => event != :key(:char('q'), :plain))
-    session.send_event(events[choice % events.size])
-    expect not render(edit session, edit app).text().contains("…")
+    events = driver.active_events().filter(event => event != :key(:char('q'), :plain))
+    driver.send(events[choice % events.size])
+    expect not driver.screen().contains("…")
   }
 }
 
@@ -107,39 +93,31 @@ test "the climb's scales grow to hold a long, high flight" {
 
 test "the longest table fits any terminal" {
   size = each((80, 20), (81, 23), (300, 90))
-  screen = frame_after("l0\rhjxxx999aaaaaa" + "999\rk".repeat(7), size).text()
+  screen = Driver("l0\rhjxxx999aaaaaa" + "999\rk".repeat(7), size: size).screen()
   expect screen.contains("7  99:54 999s") and screen.count("✗ escapes") == 3
 }
 
 test "Space plays the launch, which takes no edits, and then goes back to the same table" {
-  var app = App(), session = ui.Session.new((80, 24))
-  session.send_keys(" x")
-  expect render(edit session, edit app).text().contains("T+0:00  Row 1: tilt 10°, throttle 92%")
-  session.advance(50ms)
-  expect render(edit session, edit app).text().contains("T+0:01")
+  var driver = Driver(" x")
+  expect driver.screen().contains("T+0:00  Row 1: tilt 10°, throttle 92%")
+  driver.wait(50ms)
+  expect driver.screen().contains("T+0:01")
 
-  session.send_keys(each(" ", "q", "\r"))
-  expect render(edit session, edit app).text() == screen_after("") and not session.has_quit()
+  driver.press(each(" ", "q", "\r"))
+  expect driver.screen() == screen_after("") and not driver.has_quit()
 }
 
 test "the help fits the smallest terminal, and leads back to the table" {
-  screen = frame_after("?", (80, 20)).text()
+  screen = Driver("?", size: smallest).screen()
   expect screen.contains("next or previous mission") and screen.contains("back to the table")
   expect not screen.contains("…")
   expect screen_after("?x ") == screen_after("")
   expect game_after("?" + each("\x1b", "\r", "q") + "x").rows().size == 3
 }
 
-// Returns the smallest screen after these keys are typed.
-fn screen_while(saving: Saving, keys: Str) -> Text {
-  var app = App(), session = ui.Session.new((80, 20))
-  session.send_keys(keys)
-  session.render((edit provider) => with ui.View = edit provider { show(edit app, saving) }).text()
-}
-
 test "the help says that progress is saved only if it is, and still fits" {
   saving = each(Saving.all)
-  screen = screen_while(saving, "?")
+  screen = Driver("?", size: smallest, saving: saving).screen()
   expect screen.contains("progress is saved") == (saving is :working)
   expect screen.contains("The last save failed.") == (saving is :failing)
   expect screen.contains("next or previous mission") and screen.contains("back to the table")
@@ -150,18 +128,10 @@ test "the help says that progress is saved only if it is, and still fits" {
 
 test "the top line says not saved only while saves fail, and the longest one still fits" {
   keys = keys_for(:the_eye, solution(:the_eye)) + "\r"
-  expect screen_while(:failing, keys).lines()[0]
+  expect Driver(keys, size: smallest, saving: :failing).screen().lines()[0]
     == "Mission 5 of 5: Eye of the Storm  not saved              best 376 kg, par 300 kg"
-  expect not screen_while(each(Saving.off, Saving.working), keys).contains("saved")
-}
-
-// Returns the keys that go to this mission and type in this table, all but the last Enter.
-fn keys_for(mission: Mission, rows: [Row]) -> Text {
-  "n".repeat(Int(mission))
-    + "xxxxxxhh999"
-    + "a".repeat(rows.size - 1)
-    + "kkkkkk"
-    + rows.map(line => "hh{line.seconds}l{line.tilt}l{line.throttle}").join("j")
+  saving = each(Saving.off, Saving.working)
+  expect not Driver(keys, size: smallest, saving: saving).screen().contains("saved")
 }
 
 // Returns a table that would win this mission and those before it, but none after.
@@ -187,24 +157,22 @@ fn style_of(frame: Frame, text: Str) -> Style? {
 }
 
 // Returns the screen at the end of the launch that these keys start.
-fn last_frame_of_launch(keys: Str) -> Frame {
-  var app = App(), session = ui.Session.new((80, 24))
-  session.send_keys(keys)
-  _ = render(edit session, edit app)
-  if edit app.screen is :launch(film) {
+fn end_of_launch(keys: Str) -> Text {
+  var driver = Driver(keys)
+  if edit driver.app.screen is :launch(film) {
     while not film.is_over() { film.advance() }
   }
 
-  frame = render(edit session, edit app)
-  expect frame.text().contains("The table has ended")
-  frame
+  driver.draw()
+  expect driver.screen().contains("The table has ended")
+  driver.screen()
 }
 
 test "the verdicts, colors, advice and launch all go by the mission being played" {
   (mission, hardest) = (each(Mission.all), each(Mission.all))
   wins = Int(mission) <= Int(hardest)
   keys = keys_for(mission, table_that_wins_up_to(hardest))
-  frame = frame_after(keys + "\r")
+  frame = Driver(keys + "\r").frame
   expect (frame.text().count("✓ in orbit") == 3) == wins
   expect style_of(frame, "All in orbit") == if wins { some(display.good) } else { none }
   expect wins
@@ -217,7 +185,7 @@ test "the verdicts, colors, advice and launch all go by the mission being played
     else panic("the table has a line of orbits")
   expect orbits.count(run => run.style == display.bad) == 3 - frame.text().count("✓ in orbit")
 
-  film = last_frame_of_launch(keys + " ").text()
+  film = end_of_launch(keys + " ")
   expect film.count("✓ in orbit") == frame.text().count("✓ in orbit")
 }
 
@@ -303,14 +271,6 @@ test "every figure on the screen is from the table beside it" (mission: Mission,
   }
 }
 
-fn game_after(keys: Str, from: Game = Game()) -> Game {
-  var app = App { game: from }, session = ui.Session.new((80, 24))
-  session.send_keys(keys, uses_alt: false)
-  session.advance(1s)
-  _ = render(edit session, edit app)
-  app.game
-}
-
 // These are the keys in README.md.
 const documented_keys: List<(Text, Action)> = [
   ("\x1b[A", :move(-1, 0)),
@@ -361,7 +321,7 @@ test "b brings back the best table, and its score stays through a visit to anoth
 
 test "Space enters the number that's being typed, and the launch flies it" {
   expect screen_after("ll77 ").contains("Row 1: tilt 10°, throttle 77%")
-  expect last_frame_of_launch("{win_but_for_enter} ").text().count("✓ in orbit") == 3
+  expect end_of_launch("{win_but_for_enter} ").count("✓ in orbit") == 3
   expect screen_after("{win_but_for_enter}  ") == screen_after(win)
 }
 
@@ -375,17 +335,14 @@ test "asking for help or quitting enters the number that's being typed" {
 }
 
 test "quitting enters the number even if the terminal has shrunk since it was typed" {
-  var app = App(), session = ui.Session.new((80, 24))
-  session.send_keys(win_but_for_enter)
-  _ = render(edit session, edit app)
-  session.resize(each((79, 24), (80, 19)))
-  session.send_keys("q")
-  _ = render(edit session, edit app)
-  expect session.has_quit() and app.game.attempt().best?.fuel == 610
+  var driver = Driver(win_but_for_enter)
+  driver.resize(each((79, 24), (80, 19)))
+  driver.press("q")
+  expect driver.has_quit() and driver.app.game.attempt().best?.fuel == 610
 }
 
 test "air stress is yellow near the limit, and red over it" {
-  frame = frame_after("")
+  frame = Driver().frame
   expect style_of(frame, "34.6") == display.plain and style_of(frame, "39.9") == display.warning
   expect style_of(frame, "40.2") == display.bad
 }
@@ -410,19 +367,13 @@ test "a refused number stops x from deleting the row" {
 }
 
 test "a refused number keeps me at the table" {
-  var app = App(), session = ui.Session.new((80, 24))
-  session.send_keys("ll900" + each("+", "n", " ", "?", "q"))
-  screen = render(edit session, edit app).text()
+  driver = Driver("ll900" + each("+", "n", " ", "?", "q"))
+  screen = driver.screen()
   expect screen.contains("Mission 1 of 5") and screen.contains("Throttle goes from 0 to 100.")
-  expect app.game.rows() == opening and not session.has_quit()
+  expect driver.app.game.rows() == opening and not driver.has_quit()
 }
 
-test "a second q quits after a refused number" {
-  var app = App(), session = ui.Session.new((80, 24))
-  session.send_keys("ll900qq")
-  _ = render(edit session, edit app)
-  expect session.has_quit()
-}
+test "a second q quits after a refused number" { expect Driver("ll900qq").has_quit() }
 
 test "a refused number doesn't stop me from choosing another cell" {
   expect screen_after("1200l").contains("Time goes from 1 to 999.")
@@ -430,28 +381,22 @@ test "a refused number doesn't stop me from choosing another cell" {
 }
 
 test "a refused number doesn't stop q in a terminal that has shrunk" {
-  var app = App(), session = ui.Session.new((80, 24))
-  session.send_keys("ll900")
-  _ = render(edit session, edit app)
-  session.resize(each((79, 24), (80, 19)))
-  session.send_keys("q")
-  _ = render(edit session, edit app)
-  expect session.has_quit() and app.game.rows() == opening
+  var driver = Driver("ll900")
+  driver.resize(each((79, 24), (80, 19)))
+  driver.press("q")
+  expect driver.has_quit() and driver.app.game.rows() == opening
 }
 
 // Returns whether it has quit, and the game and its screen, after this event at the table.
 fn outcome(game: Game, event: tui.Event) -> (Bool, Game, Text) {
-  var app = App { game }, session = ui.Session.new((80, 24))
-  session.send_event(event)
-  screen = render(edit session, edit app).text()
-  (session.has_quit(), app.game, screen)
+  var driver = Driver(from: game)
+  driver.send(event)
+  (driver.has_quit(), driver.app.game, driver.screen())
 }
 
 // Returns every key that the table listens for, but those that type a number or choose a cell.
 fn commands() -> List<tui.Event> {
-  var app = App(), session = ui.Session.new((80, 24))
-  _ = render(edit session, edit app)
-  session.active_events().filter(event => {
+  Driver().active_events().filter(event => {
     event is not :key(:char('0'..='9' | 'h' | 'j' | 'k' | 'l'), _)
       and event is not :key(:backspace | :escape | :tab | :up | :down | :left | :right, _)
   })
@@ -591,22 +536,19 @@ test "no printable key but r asks the question, so an r after one doesn't start 
 test "every other key of the game withdraws the question, and does its usual job" {
   start = keys_for(:cloud_atlas, solution(:the_eye)) + "\r]kh"
   (before, asked) = (game_after(start), game_after(start + "r"))
-  var app = App { game: asked }, session = ui.Session.new((80, 24))
-  expect render(edit session, edit app).text().contains(question)
-  for event in session.active_events() {
+  driver = Driver(from: asked)
+  expect driver.screen().contains(question)
+  for event in driver.active_events() {
     if event != :key(:char('r'), :plain) { expect outcome(asked, event) == outcome(before, event) }
   }
 }
 
 test "the question outlasts a resize, but isn't answered in a terminal that's too small" {
-  var app = App(), session = ui.Session.new((80, 24))
+  var driver = Driver("+r")
   keys = each("", "r", "x")
-  session.send_keys("+r")
-  _ = render(edit session, edit app)
-  session.resize((79, 24))
-  session.send_keys(keys)
-  _ = render(edit session, edit app)
-  session.resize((80, 24))
-  expect render(edit session, edit app).text().contains(question) == (keys != "x")
-  expect app.game.rows() == [row(51, 10, 92)] + opening[1..]
+  driver.resize((79, 24))
+  driver.press(keys)
+  driver.resize((80, 24))
+  expect driver.screen().contains(question) == (keys != "x")
+  expect driver.app.game.rows() == [row(51, 10, 92)] + opening[1..]
 }
