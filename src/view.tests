@@ -1,14 +1,31 @@
+// What each screen shows. keys.tests has what each key does.
 import extra/tui { Frame, Style }
 import ./driver { Driver, game_after, keys_for, screen_after }
-import ./helpers { opening, row, solution }
+import ./helpers { row, solution }
 import ./rocket { Rocket }
 import ./timetable { Row }
-import /test/expected { question, started_over, win, win_but_for_enter }
+import /test/expected { win, win_but_for_enter }
 
-const down = "\x1b[B"
-const right = "\x1b[C"
+// ## Reading the screen
 
 const smallest = (80, 20)
+
+// Returns what a line has from one column up to another, without the spaces around it.
+fn columns(line: Str, from: Size, to: Size) -> Text {
+  "{line.pad_end(to).char_list()[from..to].map(c => "{c}").join("").trim()}"
+}
+
+fn figure(line: Str, from: Size, to: Size) -> F64 {
+  columns(line, from, to).to_float() else panic("there's no figure at {from} in {line}")
+}
+
+fn runs_in(frame: Frame) -> List<Run> { frame.runs().flat_map(line => line) }
+
+fn style_of(frame: Frame, text: Str) -> Style? {
+  runs_in(frame).first_where(run => run.text.contains(text))?.style
+}
+
+// ## The table
 
 test "the opening screen shows the mission, and every row's result for each rocket" {
   screen = screen_after("")
@@ -34,13 +51,6 @@ test "one key changes the flights at once, and a winning table scores" {
   expect screen_after("ll--jjj++++") == screen
 }
 
-test "the selected cell is highlighted, and shows what's being typed" {
-  expect ui.highlighted_text(Driver("{down}{right}").frame).trim() == "40°"
-  expect ui.highlighted_text(Driver("{down}{right}]+[-=").frame).trim() == "41°"
-  expect ui.highlighted_text(Driver("123\x7f").frame).trim() == "12_"
-  expect screen_after("1200").contains("1   0:00 1200  10°")
-}
-
 test "an edit leaves the lines above it as they were" {
   line = "2   0:50  60s  40°  80%│   9.8✗  452 40.2 │  48.8↗ 1482 39.9 │  46.8↗ 1434 39.3"
   edit_keys = each("]]", "l[[", "ll]]]", "a", "x")
@@ -51,172 +61,24 @@ test "the same table gives the same screen, however it was reached" {
   expect screen_after("aa]]xjxnp99\ruuuuuukkk") == screen_after("")
 }
 
-test "the advice follows the table" {
-  expect screen_after("").contains("Light breaks up in row 2.")
-  expect screen_after(win).contains("All in orbit, with 610 kg left at worst.")
+test "the selected cell is highlighted, and shows what's being typed" {
+  (down, right) = ("\x1b[B", "\x1b[C")
+  expect ui.highlighted_text(Driver("{down}{right}").frame).trim() == "40°"
+  expect ui.highlighted_text(Driver("{down}{right}]+[-=").frame).trim() == "41°"
+  expect ui.highlighted_text(Driver("123\x7f").frame).trim() == "12_"
+  expect screen_after("1200").contains("1   0:00 1200  10°")
 }
 
-test "a refused number is explained" {
-  expect screen_after("ll101\r").contains("Throttle goes from 0 to 100.")
+test "air stress is yellow near the limit, and red over it" {
+  frame = Driver().frame
+  expect style_of(frame, "34.6") == display.plain and style_of(frame, "39.9") == display.warning
+  expect style_of(frame, "40.2") == display.bad
 }
 
-test "a small terminal is told what it needs, and takes no edits unseen" {
-  driver = Driver("xq", size: each((79, 24), (80, 19)))
-  expect driver.app.game.rows().size == 4 and driver.has_quit()
-  expect Driver(size: (79, 24)).screen().contains("at least 80 by 20")
-}
-
-test "no keys break the screen" (choices: [u8; 16]) {
-  var driver = Driver()
-  for choice in choices {
-    events = driver.active_events().filter(event => event != :key(:char('q'), :plain))
-    driver.send(events[choice % events.size])
-    expect not driver.screen().contains("…")
-  }
-}
-
-// Returns the lines of the charts.
-fn charts_after(keys: Str) -> List<Text> { screen_after(keys).lines()[2..12].map(line => "{line}") }
-
-test "the charts mark the atmosphere, the mission's limits, the selected row and each loss" {
-  lines = charts_after("j")
-  expect lines[0].starts_with(" 160") and lines[0].contains(" 600 ")
-  expect lines[4].starts_with("  70 ⡀⡀⡀")
-  expect lines[8].count("✗") == 2
-  expect lines[9].starts_with(" row 1─────2━━━━━━━━3───────────────4──────")
-}
-
-test "the climb's scales grow to hold a long, high flight" {
-  expect charts_after("ll--jj300\r")[0].starts_with(" 160")
-  expect charts_after("l0\rhjxxx999\r")[0].starts_with("2560")
-}
-
-test "the longest table fits any terminal" {
-  size = each((80, 20), (81, 23), (300, 90))
-  screen = Driver("l0\rhjxxx999aaaaaa" + "999\rk".repeat(7), size: size).screen()
-  expect screen.contains("7  99:54 999s") and screen.count("✗ escapes") == 3
-}
-
-test "Space plays the launch, which takes no edits, and then goes back to the same table" {
-  var driver = Driver(" x")
-  expect driver.screen().contains("T+0:00  Row 1: tilt 10°, throttle 92%")
-  driver.wait(50ms)
-  expect driver.screen().contains("T+0:01")
-
-  driver.press(each(" ", "q", "\r"))
-  expect driver.screen() == screen_after("") and not driver.has_quit()
-}
-
-test "the help fits the smallest terminal, and leads back to the table" {
-  screen = Driver("?", size: smallest).screen()
-  expect screen.contains("next or previous mission") and screen.contains("back to the table")
-  expect not screen.contains("…")
-  expect screen_after("?x ") == screen_after("")
-  expect game_after("?" + each("\x1b", "\r", "q") + "x").rows().size == 3
-}
-
-test "the help says that progress is saved only if it is, and still fits" {
-  saving = each(Saving.all)
-  screen = Driver("?", size: smallest, saving: saving).screen()
-  expect screen.contains("progress is saved") == (saving is :working)
-  expect screen.contains("The last save failed.") == (saving is :failing)
-  expect screen.contains("next or previous mission") and screen.contains("back to the table")
-  expect screen.contains("u b  undo, or bring back your best table")
-  expect screen.contains("r    start this mission over (press twice)")
-  expect screen.starts_with("One Table to Orbit") and not screen.contains("…")
-}
-
-test "the top line says not saved only while saves fail, and the longest one still fits" {
-  keys = keys_for(:the_eye, solution(:the_eye)) + "\r"
-  expect Driver(keys, size: smallest, saving: :failing).screen().lines()[0]
-    == "Mission 5 of 5: Eye of the Storm  not saved              best 376 kg, par 300 kg"
-  saving = each(Saving.off, Saving.working)
-  expect not Driver(keys, size: smallest, saving: saving).screen().contains("saved")
-}
-
-// Returns a table that would win this mission and those before it, but none after.
-fn table_that_wins_up_to(mission: Mission) -> List<Row> {
-  match mission {
-    :first_light => [row(74, 12, 91), row(56, 71, 81), row(290, 130, 5)]
-    :cloud_atlas => [row(74, 12, 91), row(56, 71, 81), row(290, 125, 5)]
-    :storm_watch => [row(74, 12, 91), row(56, 66, 81), row(290, 120, 5)]
-    :jet_stream => [row(74, 12, 91), row(56, 68, 81), row(280, 120, 5)]
-    :the_eye => solution(:the_eye)
-  }
-}
-
-// Returns what a line has from one column up to another, without the spaces around it.
-fn columns(line: Str, from: Size, to: Size) -> Text {
-  "{line.pad_end(to).char_list()[from..to].map(c => "{c}").join("").trim()}"
-}
-
-fn runs_in(frame: Frame) -> List<Run> { frame.runs().flat_map(line => line) }
-
-fn style_of(frame: Frame, text: Str) -> Style? {
-  runs_in(frame).first_where(run => run.text.contains(text))?.style
-}
-
-// Returns the screen at the end of the launch that these keys start.
-fn end_of_launch(keys: Str) -> Text {
-  var driver = Driver(keys)
-  if edit driver.app.screen is :launch(film) {
-    while not film.is_over() { film.advance() }
-  }
-
-  driver.draw()
-  expect driver.screen().contains("The table has ended")
-  driver.screen()
-}
-
-test "the verdicts, colors, advice and launch all go by the mission being played" {
-  (mission, hardest) = (each(Mission.all), each(Mission.all))
-  wins = Int(mission) <= Int(hardest)
-  keys = keys_for(mission, table_that_wins_up_to(hardest))
-  frame = Driver(keys + "\r").frame
-  expect (frame.text().count("✓ in orbit") == 3) == wins
-  expect style_of(frame, "All in orbit") == if wins { some(display.good) } else { none }
-  expect wins
-    or style_of(frame, advice.advise(mission, fly_all(table_that_wins_up_to(hardest))))
-      == display.plain
-  expect frame.text().contains("best ") or not wins
-
-  // A lowest or highest point is red for just the rockets that miss.
-  orbits = frame.runs().first_where(line => line.any(run => run.text.contains("lowest")))
-    else panic("the table has a line of orbits")
-  expect orbits.count(run => run.style == display.bad) == 3 - frame.text().count("✓ in orbit")
-
-  film = end_of_launch(keys + " ")
-  expect film.count("✓ in orbit") == frame.text().count("✓ in orbit")
-}
-
-test "each mission's heading, table and chart give its own limits" {
-  (number, title, floor, ceiling, max_rows, par) = each(
-    (1, "First Light", 70, 600, 7, 800),
-    (2, "Cloud Atlas", 120, 500, 6, 750),
-    (3, "Storm Watch", 140, 450, 5, 650),
-    (4, "Jet Stream", 160, 420, 4, 500),
-    (5, "Eye of the Storm", 170, 400, 3, 300),
-  )
-  keys = "n".repeat(number - 1) + "aaaaaaa"
-  lines = screen_after(keys).lines().map(line => "{line}")
-  expect lines[0].starts_with("Mission {number} of 5: {title} ")
-    and lines[0].ends_with(" par {par} kg")
-  expect lines[1].contains("between {floor} and {ceiling} km")
-  expect lines.any(line => line.starts_with("{max_rows} of {max_rows} rows"))
-
-  // The coast's chart has its heights in these columns.
-  heights = lines[2..9].filter_map(line => columns(line, 48, 52).to_int())
-  expect heights == [ceiling, floor]
-}
-
-test "the best score in the heading is the mission's own" {
-  keys = win + "n"
-  expect not screen_after(keys).contains("best ")
-    and screen_after(keys + "p").contains("best 610 kg")
-}
-
-fn figure(line: Str, from: Size, to: Size) -> F64 {
-  columns(line, from, to).to_float() else panic("there's no figure at {from} in {line}")
+test "a stress of over 100 kPa doesn't run into the speed" {
+  // The light rocket dives nose first, and then turns side on.
+  rows = [row(90, 0, 100), row(432, 180, 0), row(5, 90, 0)]
+  expect screen_after(keys_for(:first_light, rows) + "\r").contains(" 120.5")
 }
 
 // Says whether a figure in thousands is at or just past this amount, in one direction.
@@ -271,52 +133,85 @@ test "every figure on the screen is from the table beside it" (mission: Mission,
   }
 }
 
-// These are the keys in README.md.
-const documented_keys: List<(Text, Action)> = [
-  ("\x1b[A", :move(-1, 0)),
-  ("k", :move(-1, 0)),
-  (down, :move(1, 0)),
-  ("j", :move(1, 0)),
-  ("\x1b[D", :move(0, -1)),
-  ("h", :move(0, -1)),
-  (right, :move(0, 1)),
-  ("l", :move(0, 1)),
-  ("+", :nudge(1)),
-  ("=", :nudge(1)),
-  ("-", :nudge(-1)),
-  ("]", :nudge(10)),
-  ("\x1b[5~", :nudge(10)),
-  ("[", :nudge(-10)),
-  ("\x1b[6~", :nudge(-10)),
-  ("\x7f", :backspace),
-  ("\x08", :backspace),
-  ("\r", :enter),
-  ("\n", :enter),
-  ("\x1b", :cancel),
-  ("a", :split),
-  ("x", :delete),
-  ("u", :undo),
-  ("b", :restore_best),
-  ("n", :next_mission),
-  ("p", :previous_mission),
-  ("r", :start_over),
-]
+// ## The heading, the charts and the advice
 
-test "every key does its own action" {
-  digits = List.filled_by(10, digit => ("{digit}", Action.digit(digit)))
+test "each mission's heading, table and chart give its own limits" {
+  (number, title, floor, ceiling, max_rows, par) = each(
+    (1, "First Light", 70, 600, 7, 800),
+    (2, "Cloud Atlas", 120, 500, 6, 750),
+    (3, "Storm Watch", 140, 450, 5, 650),
+    (4, "Jet Stream", 160, 420, 4, 500),
+    (5, "Eye of the Storm", 170, 400, 3, 300),
+  )
+  keys = "n".repeat(number - 1) + "aaaaaaa"
+  lines = screen_after(keys).lines().map(line => "{line}")
+  expect lines[0].starts_with("Mission {number} of 5: {title} ")
+    and lines[0].ends_with(" par {par} kg")
+  expect lines[1].contains("between {floor} and {ceiling} km")
+  expect lines.any(line => line.starts_with("{max_rows} of {max_rows} rows"))
 
-  // In a mission that's won and then spoiled, with a number half typed in a middle cell, no two
-  // actions do the same.
-  start = game_after(keys_for(:cloud_atlas, solution(:the_eye)) + "\r]kh42")
-  for (key, action) in documented_keys + digits {
-    var expected = copy start
-    expected.apply(action)
-    expect game_after(key, from: start) == expected and expected != start
-  }
+  // The coast's chart has its heights in these columns.
+  heights = lines[2..9].filter_map(line => columns(line, 48, 52).to_int())
+  expect heights == [ceiling, floor]
 }
 
-test "b brings back the best table, and its score stays through a visit to another mission" {
-  expect screen_after(win + "x" + each("", "np", "p") + "bj") == screen_after(win)
+test "the best score in the heading is the mission's own" {
+  keys = win + "n"
+  expect not screen_after(keys).contains("best ")
+    and screen_after(keys + "p").contains("best 610 kg")
+}
+
+test "the top line says not saved only while saves fail, and the longest one still fits" {
+  keys = keys_for(:the_eye, solution(:the_eye)) + "\r"
+  expect Driver(keys, size: smallest, saving: :failing).screen().lines()[0]
+    == "Mission 5 of 5: Eye of the Storm  not saved              best 376 kg, par 300 kg"
+  saving = each(Saving.off, Saving.working)
+  expect not Driver(keys, size: smallest, saving: saving).screen().contains("saved")
+}
+
+// Returns the lines of the charts.
+fn charts_after(keys: Str) -> List<Text> { screen_after(keys).lines()[2..12].map(line => "{line}") }
+
+test "the charts mark the atmosphere, the mission's limits, the selected row and each loss" {
+  lines = charts_after("j")
+  expect lines[0].starts_with(" 160") and lines[0].contains(" 600 ")
+  expect lines[4].starts_with("  70 ⡀⡀⡀")
+  expect lines[8].count("✗") == 2
+  expect lines[9].starts_with(" row 1─────2━━━━━━━━3───────────────4──────")
+}
+
+test "the climb's scales grow to hold a long, high flight" {
+  expect charts_after("ll--jj300\r")[0].starts_with(" 160")
+  expect charts_after("l0\rhjxxx999\r")[0].starts_with("2560")
+}
+
+test "the advice follows the table" {
+  expect screen_after("").contains("Light breaks up in row 2.")
+  expect screen_after(win).contains("All in orbit, with 610 kg left at worst.")
+}
+
+// ## The launch
+
+// Returns the screen at the end of the launch that these keys start.
+fn end_of_launch(keys: Str) -> Text {
+  var driver = Driver(keys)
+  if edit driver.app.screen is :launch(film) {
+    while not film.is_over() { film.advance() }
+  }
+
+  driver.draw()
+  expect driver.screen().contains("The table has ended")
+  driver.screen()
+}
+
+test "Space plays the launch, which takes no edits, and then goes back to the same table" {
+  var driver = Driver(" x")
+  expect driver.screen().contains("T+0:00  Row 1: tilt 10°, throttle 92%")
+  driver.wait(50ms)
+  expect driver.screen().contains("T+0:01")
+
+  driver.press(each(" ", "q", "\r"))
+  expect driver.screen() == screen_after("") and not driver.has_quit()
 }
 
 test "Space enters the number that's being typed, and the launch flies it" {
@@ -325,230 +220,78 @@ test "Space enters the number that's being typed, and the launch flies it" {
   expect screen_after("{win_but_for_enter}  ") == screen_after(win)
 }
 
-test "a refused number stops the launch, and a second Space flies the old value" {
-  expect screen_after("ll101 ") == screen_after("ll101\r")
-  expect screen_after("ll101  ").contains("Row 1: tilt 10°, throttle 92%")
-}
-
-test "asking for help or quitting enters the number that's being typed" {
-  expect game_after(win_but_for_enter + each("?", "q")) == game_after(win)
-}
-
-test "quitting enters the number even if the terminal has shrunk since it was typed" {
-  var driver = Driver(win_but_for_enter)
-  driver.resize(each((79, 24), (80, 19)))
-  driver.press("q")
-  expect driver.has_quit() and driver.app.game.attempt().best?.fuel == 610
-}
-
-test "air stress is yellow near the limit, and red over it" {
-  frame = Driver().frame
-  expect style_of(frame, "34.6") == display.plain and style_of(frame, "39.9") == display.warning
-  expect style_of(frame, "40.2") == display.bad
-}
-
-test "a stress of over 100 kPa doesn't run into the speed" {
-  // The light rocket dives nose first, and then turns side on.
-  rows = [row(90, 0, 100), row(432, 180, 0), row(5, 90, 0)]
-  expect screen_after(keys_for(:first_light, rows) + "\r").contains(" 120.5")
-}
-
-test "a refused number stops u from undoing an earlier edit" {
-  game = game_after("ll90\rjjj590u")
-  expect game.rows().map(line => line.throttle) == [90, 80, 0, 55]
-  expect game.notice == "Throttle goes from 0 to 100."
-  expect game_after("ll90\rjjj590uu").rows() == opening
-}
-
-test "a refused number stops x from deleting the row" {
-  game = game_after("j1200x")
-  expect game.rows() == opening and game.notice == "Time goes from 1 to 999."
-  expect game_after("j1200xx").rows() == [opening[0], opening[2], opening[3]]
-}
-
-test "a refused number keeps me at the table" {
-  driver = Driver("ll900" + each("+", "n", " ", "?", "q"))
-  screen = driver.screen()
-  expect screen.contains("Mission 1 of 5") and screen.contains("Throttle goes from 0 to 100.")
-  expect driver.app.game.rows() == opening and not driver.has_quit()
-}
-
-test "a second q quits after a refused number" { expect Driver("ll900qq").has_quit() }
-
-test "a refused number doesn't stop me from choosing another cell" {
-  expect screen_after("1200l").contains("Time goes from 1 to 999.")
-  expect game_after("1200l15\r").rows()[0] == row(50, 15, 92)
-}
-
-test "a refused number doesn't stop q in a terminal that has shrunk" {
-  var driver = Driver("ll900")
-  driver.resize(each((79, 24), (80, 19)))
-  driver.press("q")
-  expect driver.has_quit() and driver.app.game.rows() == opening
-}
-
-// Returns whether it has quit, and the game and its screen, after this event at the table.
-fn outcome(game: Game, event: tui.Event) -> (Bool, Game, Text) {
-  var driver = Driver(from: game)
-  driver.send(event)
-  (driver.has_quit(), driver.app.game, driver.screen())
-}
-
-// Returns every key that the table listens for, but those that type a number or choose a cell.
-fn commands() -> List<tui.Event> {
-  Driver().active_events().filter(event => {
-    event is not :key(:char('0'..='9' | 'h' | 'j' | 'k' | 'l'), _)
-      and event is not :key(:backspace | :escape | :tab | :up | :down | :left | :right, _)
-  })
-}
-
-test "any command just explains a refused number, and then works as usual" {
-  (cell, number, message) = each(
-    ("hh", "0", "Time goes from 1 to 999."),
-    ("h", "181", "Tilt goes from 0 to 180."),
-    ("", "12345", "Throttle goes from 0 to 100."),
-  )
-
-  // In a middle mission that's won and then spoiled, every command has something to do.
-  start = keys_for(:cloud_atlas, solution(:the_eye)) + "\r]k" + cell
-  (before, mistyped) = (game_after(start), game_after(start + number))
-  for command in commands() {
-    (has_quit, game, screen) = outcome(mistyped, command)
-    expect game.attempts == before.attempts and game.mission == before.mission
-    expect (game.row, game.field) == (before.row, before.field) and game.typed.is_empty()
-    expect screen.contains(message) and not has_quit
-    expect outcome(game, command) == outcome(before, command)
+// Returns a table that would win this mission and those before it, but none after.
+fn table_that_wins_up_to(mission: Mission) -> List<Row> {
+  match mission {
+    :first_light => [row(74, 12, 91), row(56, 71, 81), row(290, 130, 5)]
+    :cloud_atlas => [row(74, 12, 91), row(56, 71, 81), row(290, 125, 5)]
+    :storm_watch => [row(74, 12, 91), row(56, 66, 81), row(290, 120, 5)]
+    :jet_stream => [row(74, 12, 91), row(56, 68, 81), row(280, 120, 5)]
+    :the_eye => solution(:the_eye)
   }
 }
 
-test "it makes no difference how my terminal sends a key, whatever I'm doing" {
-  // Enter is a carriage return or a line feed, Backspace is byte 127 or Ctrl-H, and an arrow begins
-  // with Esc [ or with Esc O.
-  (usual, other) = each(
-    ("\r", "\n"),
-    ("\x7f", "\x08"),
-    ("\x1b[A", "\x1bOA"),
-    ("\x1b[B", "\x1bOB"),
-    ("\x1b[C", "\x1bOC"),
-    ("\x1b[D", "\x1bOD"),
-  )
-  start = "jl" + each("", "4", "45", "1200", "+", "u", "?", " ")
-  expect game_after(start + other) == game_after(start + usual)
-  expect screen_after(start + other) == screen_after(start + usual)
+test "the verdicts, colors, advice and launch all go by the mission being played" {
+  (mission, hardest) = (each(Mission.all), each(Mission.all))
+  wins = Int(mission) <= Int(hardest)
+  keys = keys_for(mission, table_that_wins_up_to(hardest))
+  frame = Driver(keys + "\r").frame
+  expect (frame.text().count("✓ in orbit") == 3) == wins
+  expect style_of(frame, "All in orbit") == if wins { some(display.good) } else { none }
+  expect wins
+    or style_of(frame, advice.advise(mission, fly_all(table_that_wins_up_to(hardest))))
+      == display.plain
+  expect frame.text().contains("best ") or not wins
+
+  // A lowest or highest point is red for just the rockets that miss.
+  orbits = frame.runs().first_where(line => line.any(run => run.text.contains("lowest")))
+    else panic("the table has a line of orbits")
+  expect orbits.count(run => run.style == display.bad) == 3 - frame.text().count("✓ in orbit")
+
+  film = end_of_launch(keys + " ")
+  expect film.count("✓ in orbit") == frame.text().count("✓ in orbit")
 }
 
-test "nudging a cell and back doesn't keep my winning table out of that mission" {
-  game = game_after("n+-p{win}n")
-  expect game.mission is :cloud_atlas
-  expect game.rows() == [row(50, 10, 90), opening[1], opening[2], row(50, 90, 59)]
+// ## The help page
+
+test "the help fits the smallest terminal, and leads back to the table" {
+  screen = Driver("?", size: smallest).screen()
+  expect screen.contains("next or previous mission") and screen.contains("back to the table")
+  expect not screen.contains("…")
+  expect screen_after("?x ") == screen_after("")
+  expect game_after("?" + each("\x1b", "\r", "q") + "x").rows().size == 3
 }
 
-test "nudging a cell and back leaves nothing to undo, but keeps a best score from on the way" {
-  keys = "ll90jjj++++----u"
-  expect game_after(keys).rows() == opening and screen_after(keys).contains("best 610 kg")
-  expect game_after(keys + "b").rows().map(line => line.throttle) == [90, 80, 0, 59]
+test "the help says that progress is saved only if it is, and still fits" {
+  saving = each(Saving.all)
+  screen = Driver("?", size: smallest, saving: saving).screen()
+  expect screen.contains("progress is saved") == (saving is :working)
+  expect screen.contains("The last save failed.") == (saving is :failing)
+  expect screen.contains("next or previous mission") and screen.contains("back to the table")
+  expect screen.contains("u b  undo, or bring back your best table")
+  expect screen.contains("r    start this mission over (press twice)")
+  expect screen.starts_with("One Table to Orbit") and not screen.contains("…")
 }
 
-test "nudges that pass through their first value are undone at once" {
-  expect game_after("+--u").rows() == opening
-  expect game_after("+--uu").notice == "There's nothing to undo."
+// ## The terminal's size
+
+test "a small terminal is told what it needs, and takes no edits unseen" {
+  driver = Driver("xq", size: each((79, 24), (80, 19)))
+  expect driver.app.game.rows().size == 4 and driver.has_quit()
+  expect Driver(size: (79, 24)).screen().contains("at least 80 by 20")
 }
 
-test "a row of 1 s can't be split, and one of 2 s can" {
-  game = game_after("1a")
-  expect game.rows() == [row(1, 10, 92)] + opening[1..] and game.row == 0
-  expect screen_after("1a").contains("A row of 1 s can't be split.")
-  expect game_after("1au").attempts == Game().attempts
-  expect game_after("1a2a").rows() == [row(1, 10, 92), row(1, 10, 92)] + opening[1..]
+test "the longest table fits any terminal" {
+  size = each((80, 20), (81, 23), (300, 90))
+  screen = Driver("l0\rhjxxx999aaaaaa" + "999\rk".repeat(7), size: size).screen()
+  expect screen.contains("7  99:54 999s") and screen.count("✗ escapes") == 3
 }
 
-test "a full table is the reason given, even for a row of 1 s" {
-  expect game_after("aaa1a").notice == "This mission allows only 7 rows."
-}
-
-test "r ends a run of nudges, and a nudge withdraws its question" {
-  expect game_after("-r-r").rows()[0].seconds == 48 and screen_after("-r-r").contains(question)
-  expect game_after("-r-ru").rows()[0].seconds == 49
-  expect game_after("-r-ruu").rows()[0].seconds == 50
-}
-
-test "n brings a table to a mission that was started over" {
-  game = game_after("n45\rrrp70\rn")
-  expect game.mission is :cloud_atlas and game.rows() == [row(70, 10, 92)] + opening[1..]
-}
-
-test "starting the last mission over cuts the opening table to fit, and leaves the other four" {
-  keys = "+nnnnxrr"
-  expect game_after(keys).mission is :the_eye and game_after(keys).rows() == opening[..3]
-  for back in 1..=4 {
-    expect game_after(keys + "p".repeat(back)).rows()[0].seconds == 51
+test "no keys break the screen" (choices: [u8; 16]) {
+  var driver = Driver()
+  for choice in choices {
+    events = driver.active_events().filter(event => event != :key(:char('q'), :plain))
+    driver.send(events[choice % events.size])
+    expect not driver.screen().contains("…")
   }
-
-  expect game_after(keys + "ppppu").rows()[0].seconds == 50
-}
-
-test "r does nothing on the help page or during a launch, and going there withdraws the question" {
-  keys = "45r" + each("?", " ")
-  expect screen_after(keys + "rr") == screen_after(keys)
-  expect game_after(keys + "rr r") == game_after("45r")
-}
-
-test "whatever key comes between two presses of r, the second only asks again" {
-  // Ctrl-L redraws the screen, and the game has no use for the others. The last is a paste.
-  between = each("\x0c", "z", "R", "\t", "\x12", "é", "\x1b[H", "\x1b[200~r\x1b[201~")
-  expect game_after("+r{between}") == game_after("+\r")
-  expect game_after("+r{between}r") == game_after("+r")
-}
-
-fn ascii(from: u8, to: u8) -> List<Text> {
-  List.filled_by(to - from + 1, at => "{Char(u8(from + at))}")
-}
-
-// Returns every single byte and short escape sequence that a key might send, whether or not the
-// game or its library knows it. Some are cut short.
-fn keys_but_r() -> List<Text> {
-  var keys = ascii(0, 127).filter(key => key != "r")
-  for start in ["\x1b[", "\x1bO", "\x1b[1;2", "\x1b[["] {
-    keys.append(ascii(' ', '~').map(end => start + end))
-  }
-
-  keys + List.filled_by(64, number => "\x1b[{number}~") + ["\x1b[57427u", "\u{fffd}"]
-}
-
-test "no key but r leaves the question standing, whatever it sends" {
-  asked = game_after("45\rr")
-  notices = [question, started_over]
-  expect keys_but_r().filter(key => {
-    game = game_after(key, from: asked)
-    game.is_asking or notices.has(game.notice)
-  }) == []
-}
-
-test "no printable key but r asks the question, so an r after one doesn't start over" {
-  edited = game_after("45\r")
-  for key in ascii(' ', '~').filter(key => key != "r") {
-    expect not screen_after("45\r{key}").contains(question)
-    expect game_after("{key}r", from: edited).attempts
-      == game_after("{key}\r", from: edited).attempts
-  }
-}
-
-test "every other key of the game withdraws the question, and does its usual job" {
-  start = keys_for(:cloud_atlas, solution(:the_eye)) + "\r]kh"
-  (before, asked) = (game_after(start), game_after(start + "r"))
-  driver = Driver(from: asked)
-  expect driver.screen().contains(question)
-  for event in driver.active_events() {
-    if event != :key(:char('r'), :plain) { expect outcome(asked, event) == outcome(before, event) }
-  }
-}
-
-test "the question outlasts a resize, but isn't answered in a terminal that's too small" {
-  var driver = Driver("+r")
-  keys = each("", "r", "x")
-  driver.resize((79, 24))
-  driver.press(keys)
-  driver.resize((80, 24))
-  expect driver.screen().contains(question) == (keys != "x")
-  expect driver.app.game.rows() == [row(51, 10, 92)] + opening[1..]
 }
