@@ -5,7 +5,6 @@
 // its missions over.
 import exec
 import io
-import net
 import settings
 import tasks
 import extra/tui
@@ -13,21 +12,17 @@ import ./expected { opening_table, question, started_over, win }
 
 const save: Path = "state/orbit/progress"
 
-// Plays the program's output on `screen`, which is a terminal emulator, until that shows `text`.
-fn wait_for(terminal: net.Conn, edit screen: tui.Pane, text: Str) {
-  while not screen.frame(0).text().contains(text) {
-    output = tasks.limit_waits(30s, () => terminal.next()) catch _ { none }
-    _ = screen.push(output else panic("it didn't show {text}, but {screen.frame(0).text()}"))
-  }
-}
-
 fn program() -> exec.Command { settings.program("PROGRAM") else panic("PROGRAM isn't set") }
 
 fn start_options() -> exec.Start {
   exec.Start { settings: [exec.EnvVar { name: "XDG_STATE_HOME", value: "state" }] }
 }
 
-fn start_game() -> exec.Child {
+// `screen` is a terminal emulator, on which the program's output is played.
+type Running { child: exec.Child, screen: tui.Pane }
+
+// Starts the game, and waits until it shows this text.
+fn start_game(showing: Str) -> Running {
   options = exec.Start {
     ..start_options(),
     input: :terminal,
@@ -38,44 +33,60 @@ fn start_game() -> exec.Child {
   }
 
   :started(child) = exec.start(program(), options) else panic("it didn't start")
-  child
+  var game = Running { child, screen: tui.Pane.new(80, 24, 0) }
+  game.wait_for(showing)
+  game
 }
 
-fn expect_clean_end(child: exec.Child, terminal: net.Conn) {
+fn Running.press(self, keys: Str) {
+  terminal = Exec.stream(@child, :input) else panic("it has no terminal")
+  terminal.add(keys.bytes)
+}
+
+// Returns none once the program has ended.
+fn Running.next_output(self) -> List<u8>? {
+  terminal = Exec.stream(@child, :input) else panic("it has no terminal")
+  tasks.limit_waits(30s, () => terminal.next())
+}
+
+fn Running.wait_for(edit self, text: Str) {
+  while not @screen.frame(0).text().contains(text) {
+    output = @next_output() catch _ { none }
+    _ = @screen.push(output else panic("it didn't show {text}, but {@screen.frame(0).text()}"))
+  }
+}
+
+fn Running.quit(self) {
+  @press("q")
+
   // Read to the end, since it can't end while the terminal's buffer is full.
-  while tasks.limit_waits(30s, () => terminal.next()) is not none {}
-  if not exec.wait_for_end(child) is :exited(0) { panic("it didn't end cleanly") }
+  while @next_output() is not none {}
+  if not exec.wait_for_end(@child) is :exited(0) { panic("it didn't end cleanly") }
 }
 
 fn win_and_fly_longest_table() {
-  child = start_game()
-  terminal = Exec.stream(child, :input) else panic("it has no terminal")
-  var screen = tui.Pane.new(80, 24, 0)
-  wait_for(terminal, edit screen, "breaks up")
-  terminal.add(win.bytes)
-  wait_for(terminal, edit screen, "best 610 kg")
+  var game = start_game(showing: "breaks up")
+  game.press(win)
+  game.wait_for("best 610 kg")
 
   // A first row of 999 s straight up escapes, so all seven rows are flown to their ends.
-  terminal.add(("xxxh0\rh999aaaaaa" + "999\rk".repeat(7)).bytes)
-  wait_for(terminal, edit screen, "7  99:54 999s")
-  terminal.add(" ".bytes)
-  wait_for(terminal, edit screen, "Row 2:")
-  terminal.add("qq".bytes)
-  expect_clean_end(child, terminal)
+  game.press("xxxh0\rh999aaaaaa" + "999\rk".repeat(7))
+  game.wait_for("7  99:54 999s")
+  game.press(" ")
+  game.wait_for("Row 2:")
+  game.press("q")
+  game.quit()
 }
 
 fn resume_and_get_killed() {
-  child = start_game()
-  terminal = Exec.stream(child, :input) else panic("it has no terminal")
-  var screen = tui.Pane.new(80, 24, 0)
-  wait_for(terminal, edit screen, "7  99:54 999s")
-  wait_for(terminal, edit screen, "best 610 kg")
+  var game = start_game(showing: "7  99:54 999s")
+  game.wait_for("best 610 kg")
   second = exec.run(program(), start_options()) catch e { e.result }
   if not second.error.contains("in use by another game") { panic("a second game wasn't refused") }
 
-  terminal.add("n".bytes)
+  game.press("n")
   if tasks.within(10s, wait_for_mission_2) is not :whole(_) { panic("it didn't save") }
-  _ = exec.stop(child, :kill, 10s)
+  _ = exec.stop(game.child, :kill, 10s)
 }
 
 fn wait_for_mission_2() {
@@ -92,14 +103,10 @@ fn resume_largest_save() {
   }
 
   io.save(save, "{text}End\n")
-  child = start_game()
-  terminal = Exec.stream(child, :input) else panic("it has no terminal")
-  var screen = tui.Pane.new(80, 24, 0)
-  wait_for(terminal, edit screen, "7  99:54 999s")
-  terminal.add("u".repeat(200).bytes)
-  wait_for(terminal, edit screen, "7  99:54 799s")
-  terminal.add("q".bytes)
-  expect_clean_end(child, terminal)
+  var game = start_game(showing: "7  99:54 999s")
+  game.press("u".repeat(200))
+  game.wait_for("7  99:54 799s")
+  game.quit()
   if io.read_text(save).count("Undo") != 4 { panic("it didn't save the undoing") }
 }
 
@@ -107,16 +114,12 @@ fn resume_largest_save() {
 fn start_a_mission_over() {
   others = io.read_text(save).cut_text("Mission 3").1.map(rest => "{rest}")
     else panic("the save has a mission 3")
-  child = start_game()
-  terminal = Exec.stream(child, :input) else panic("it has no terminal")
-  var screen = tui.Pane.new(80, 24, 0)
-  wait_for(terminal, edit screen, "7  99:54 799s")
-  terminal.add("nr".bytes)
-  wait_for(terminal, edit screen, question)
-  terminal.add("r".bytes)
-  wait_for(terminal, edit screen, started_over)
-  terminal.add("q".bytes)
-  expect_clean_end(child, terminal)
+  var game = start_game(showing: "7  99:54 799s")
+  game.press("nr")
+  game.wait_for(question)
+  game.press("r")
+  game.wait_for(started_over)
+  game.quit()
   fresh = "Mission 2\nTable\n  {opening_table}\n\nMission 3"
   if io.read_text(save).cut_text(fresh).1 != others { panic("it didn't save just the fresh start") }
 }
