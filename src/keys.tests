@@ -92,6 +92,14 @@ test "a full table is the reason given, even for a row of 1 s" {
   expect game_after("aaa1a").notice == "This mission allows only 7 rows."
 }
 
+test "in every cell of a full table, one u undoes a run of nudges" {
+  (down, right) = (each(0..7), each(0..3))
+  start = game_after("aaakkk" + "j".repeat(down) + "l".repeat(right))
+  expect start.rows().size == 7 and (start.row, Int(start.field)) == (down, right)
+  expect game_after("+++", from: start).rows() != start.rows()
+  expect game_after("+++u", from: start).rows() == start.rows()
+}
+
 test "nudges that pass through their first value are undone at once" {
   expect game_after("+--u").rows() == opening
   expect game_after("+--uu").notice == "There's nothing to undo."

@@ -82,6 +82,35 @@ test "if one game saves a moved file just as another starts on it, only one of t
   })
 }
 
+test "a folder that I move whole and link to is the same place, where an edit is replaced" {
+  on_machine(() => {
+    running = start_game("--save a/save")
+    by_hand(() => {
+      io.rename("a", "b")
+      file_details.make_symlink("b", "a")
+      io.append_lines("b/save", "\n")
+    })
+
+    press(running, win)
+    wait(1s)
+    expect not top_line(running).contains("not saved")
+    press(running, "q")
+    expect running.wait_for_exit(1s) == 0 and has_saved_win("--save b/save")
+  })
+}
+
+test "if I remove my save after my last change, quitting neither says so nor makes it again" {
+  on_machine(() => {
+    running = start_game("--save save")
+    press(running, win)
+    wait(1s)
+    by_hand(() => io.remove("save"))
+    press(running, "q")
+    expect running.wait_for_exit(1s) == 0 and screen(running).trim() == printed_win.trim()
+    expect read_file("save") is none
+  })
+}
+
 test "if I replace or remove the link that I started on, a restart has what I did next" {
   on_machine(() => {
     is_usual = each(false, true)
@@ -144,5 +173,13 @@ test "a link into a missing folder is refused for that reason, until the folder 
     })
 
     expect shown_table(start_game("--save link")) == opening_table
+  })
+}
+
+test "--scores takes a link into a missing folder as a new game, and makes nothing" {
+  on_machine(() => {
+    by_hand(() => file_details.make_symlink("sub/real", "link"))
+    expect run_command("--scores --save link") == CommandResult {}
+    by_hand(() => { expect io.list_names(".") == ["data", "link"] })
   })
 }

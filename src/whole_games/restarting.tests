@@ -1,5 +1,5 @@
 // What a restart gives back, and what --scores prints.
-import server/scenarios { CommandResult, run_command, wait, write_file }
+import server/scenarios { CommandResult, read_file, run_command, wait, write_file }
 import ./machine {
   edits, on_machine, play_and_quit, press, saved_text, screen, shown_table, start_game, top_line,
   usual_file,
@@ -7,6 +7,8 @@ import ./machine {
 import /test/expected { opening_table, printed_win, win, winning_table }
 
 with scenarios
+
+// ## Restarts
 
 test "a restart gives back my table, my best and my undo steps" {
   on_machine(() => {
@@ -71,6 +73,8 @@ test "a mission that has lost undo steps is never replaced" {
   })
 }
 
+// ## Files that I wrote by hand
+
 test "scores come from flying the file's tables" {
   on_machine(() => {
     play_and_quit(win)
@@ -78,6 +82,52 @@ test "scores come from flying the file's tables" {
     expect top_line(start_game()).contains("best 580 kg")
   })
 }
+
+// Writes a save whose first mission has this table and these undo steps, the latest first.
+fn write_save(table: Str, steps: [Text] = []) {
+  var text = "One Table to Orbit\nPlaying mission 1\nMission 1\nTable\n{table}\n"
+  if not steps.is_empty() { text.add("Undo\n{steps.join("\n")}\n") }
+  for number in 2..=5 { text.add("Mission {number}\nTable\n50s 10° 92%\n") }
+  write_file("save", "{text}End\n")
+}
+
+test "a table that runs the tanks dry wins with 0 kg" {
+  on_machine(() => {
+    dry = "50s 10° 90% | 60s 40° 80% | 120s 90° 0% | 50s 90° 59% | 6s 180° 100% | 20s 0° 100%"
+    write_save(dry)
+    running = start_game("--save save")
+    expect screen(running).contains("All in orbit, with 0 kg left at worst.")
+    expect top_line(running).contains("best 0 kg")
+    expect run_command("--scores --save save")
+      == CommandResult { stdout: "Mission 1, First Light: 0 kg left (par 800)\n  {dry}\n" }
+  })
+}
+
+// Returns tables of one row, each a second shorter than the one before.
+fn countdown(from: Int, count: Size) -> List<Text> {
+  List.filled_by(count, at => "{from - at}s 0° 0%")
+}
+
+test "all of a file's undo steps can be undone, even if there are over 200" {
+  set_time_limit(120s)
+  on_machine(() => {
+    write_save("300s 0° 0%", countdown(from: 299, count: 250))
+    running = start_game("--save save")
+    press(running, "u".repeat(250))
+    expect shown_table(running) == "50s 0° 0%"
+  })
+}
+
+test "the next save keeps the last 200 of them, and says that older ones were lost" {
+  on_machine(() => {
+    write_save("300s 0° 0%", countdown(from: 299, count: 250))
+    play_and_quit("+", "--save save")
+    kept = countdown(from: 300, count: 200).join("\n  ")
+    expect read_file("save")?.contains("Undo\n  {kept}\nOlder steps were lost\n") == true
+  })
+}
+
+// ## --scores
 
 test "--scores works while a game is open" {
   on_machine(() => {

@@ -1,5 +1,7 @@
 // The question that r asks, and the fresh start that a second r gives.
 import server/scenarios { run_command, wait }
+import /src/driver { keys_for }
+import /src/helpers { row }
 import ./machine {
   edits, on_machine, play_and_quit, press, screen, shown_table, start_game, top_line,
 }
@@ -66,6 +68,22 @@ test "a key that the terminal library has no name for withdraws the question too
   })
 }
 
+test "Alt with a letter is Esc and then that letter, so Alt-R twice only asks" {
+  on_machine(() => {
+    running = start_game("--save save")
+    press(running, "7")
+    press(running, "\x1bx")
+    three_rows = "60s 40° 80% | 120s 90° 0% | 50s 90° 55%"
+    expect shown_table(running) == three_rows
+    for _ in 0..2 { press(running, "\x1br") }
+    expect screen(running).contains(question) and shown_table(running) == three_rows
+
+    // The 7 was never entered.
+    press(running, "u")
+    expect shown_table(running) == opening_table
+  })
+}
+
 test "a fresh start is saved within a second, with my best score and its table" {
   on_machine(() => {
     play_and_quit(win)
@@ -95,5 +113,22 @@ test "a fresh start is saved, even for a mission that had lost undo steps" {
     expect top_line(fourth).starts_with("Mission 1")
     press(fourth, "+n")
     expect top_line(fourth).starts_with("Mission 2") and shown_table(fourth).starts_with("51s")
+  })
+}
+
+test "if I start every mission over, a restart has each one's best score and table" {
+  on_machine(() => {
+    keys = keys_for(:first_light, [row(74, 12, 91), row(56, 69, 81), row(274, 120, 5)])
+    play_and_quit("{keys}\rnnnn" + "rrp".repeat(5), "--save save")
+    again = start_game("--save save")
+    for number in 1..=5 {
+      expect top_line(again).starts_with("Mission {number} ")
+      expect top_line(again).contains("best 376 kg")
+
+      // Undoing the b leaves no winning table for n to bring to the next mission.
+      press(again, "b")
+      expect shown_table(again) == "74s 12° 91% | 56s 69° 81% | 274s 120° 5%"
+      press(again, "un")
+    }
   })
 }
