@@ -5,5 +5,5 @@ limits src/main.stet
   may run nothing
   // --save can name a file anywhere, and no narrower line covers its folders and the lock beside it.
   may edit anything
-  only src/save_file, test/run may use files
-  only src/save_file may use file_details.resolve_link, system.any_path, system.Path.parent
+  only src/save_file, src/save_links, src/save_lock, test/run may use files
+  only src/save_links may use file_details.resolve_link, system.any_path, system.Path.parent

@@ -1,7 +1,8 @@
 // Saves each change in a task of its own, so that no key waits for the disk.
 import tasks
 import ./game { Progress }
-import ./save_file { Problem, SaveFile }
+import ./save_file { SaveFile }
+import ./save_problem { Problem }
 
 // After a save, further changes are gathered for this long.
 const pause = 100ms

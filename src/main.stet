@@ -11,7 +11,8 @@ import terminal
 import extra/term_ui as ui
 import ./autosave { Autosave, Outbox }
 import ./game { Game }
-import ./save_file { Place, Problem }
+import ./save_file { SaveName }
+import ./save_problem { Problem }
 import ./summary
 import ./view { App }
 
@@ -63,27 +64,27 @@ fn run_view_with_autosave(edit app: App, screen: terminal.Screen) -> ui.Ending {
 }
 
 // Returns none if nothing says where to keep progress.
-fn find_place(options: Options) -> Place? {
+fn find_save(options: Options) -> SaveName? {
   if options.save is some(file) {
-    return Place { folder: "{file.setting().parent_folder()}", file: file.path() }
+    return SaveName { folder: "{file.setting().parent_folder()}", file: file.path() }
   }
 
   folder = try (settings.path("XDG_STATE_HOME/orbit") else settings.path("HOME/.local/state/orbit"))
-  Place { folder, file: "{folder}/progress" }
+  SaveName { folder, file: "{folder}/progress" }
 }
 
-fn report(place: Place, problem: Problem, exit_code: u8 = 1) -> u8 {
-  io.report(exit_code, "orbit: {system.unquoted_line("{place.file.display()}: {problem.reason}")}")
+fn report(name: SaveName, problem: Problem, exit_code: u8 = 1) -> u8 {
+  io.report(exit_code, "orbit: {system.unquoted_line("{name.file.display()}: {problem.reason}")}")
 }
 
 fn print_summary(game: Game) {
   for line in summary.summarize(game.attempts) { Console.print(line) }
 }
 
-fn print_scores(place: Place) -> u8 {
+fn print_scores(name: SaveName) -> u8 {
   claim never uses files except [files.read]
 
-  progress = save_file.load(place.file) catch problem { return report(place, problem) }
+  progress = save_file.load(name.file) catch problem { return report(name, problem) }
   if progress is some(saved) { print_summary(Game.resume(saved)) }
   0
 }
@@ -107,8 +108,8 @@ fn play(take game: Game, on_screen: fn(edit App, terminal.Screen) -> ui.Ending) 
   }
 }
 
-fn play_and_save(place: Place) -> u8 {
-  var (file, game) = save_file.open(place) catch problem { return report(place, problem) }
+fn play_and_save(name: SaveName) -> u8 {
+  var (file, game) = save_file.open(name) catch problem { return report(name, problem) }
   with Autosave = Outbox(game.progress()) {
     exit_code = play(game, (edit app, screen) => {
       ending = tasks.cancel_when_with(
@@ -123,7 +124,7 @@ fn play_and_save(place: Place) -> u8 {
     })
 
     problem = Autosave.problem() else return exit_code
-    report(place, problem, exit_code: if exit_code == 0 { 1 } else { exit_code })
+    report(name, problem, exit_code: if exit_code == 0 { 1 } else { exit_code })
   }
 }
 
@@ -141,9 +142,9 @@ fn main() -> u8 {
   options = cli.read<Options>("orbit") catch e { return cli.report(e) }
   if options.no_save { return play(Game(), run_view) }
 
-  place = find_place(options) else return io.report(
+  name = find_save(options) else return io.report(
     1,
     "orbit: neither XDG_STATE_HOME nor HOME is set, so give --save FILE or --no-save",
   )
-  if options.scores { print_scores(place) } else { play_and_save(place) }
+  if options.scores { print_scores(name) } else { play_and_save(name) }
 }

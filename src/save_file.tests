@@ -2,10 +2,10 @@ import system { FakeDisk }
 
 with Fs, Disk, FileInfo, FileControl = FakeDisk.new()
 
-const name = "state/orbit/progress"
+const usual_file = "state/orbit/progress"
 
-fn place() -> Place {
-  Place { folder: "state/orbit", file: "state/orbit/progress" }
+fn usual() -> SaveName {
+  SaveName { folder: "state/orbit", file: "state/orbit/progress" }
 }
 
 fn nudged(amount: i8) -> Progress {
@@ -14,62 +14,62 @@ fn nudged(amount: i8) -> Progress {
   game.progress()
 }
 
-fn opened() -> SaveFile { open(place()).0 }
+fn opened() -> SaveFile { open(usual()).0 }
 
 test "a missing or empty file is a new game, and what's saved is there next time" {
-  if each(false, true) { Fs.files[name] = [] }
-  expect load(place().file) is none and open(place()).1 == Game()
+  if each(false, true) { Fs.files[usual_file] = [] }
+  expect load(usual().file) is none and open(usual()).1 == Game()
   var file = opened()
   file.save(nudged(1))
   _ = take file
-  expect open(place()).1.progress() == nudged(1)
-  expect Fs.files.keys().sorted() == [name, "{name}.lock"]
+  expect open(usual()).1.progress() == nudged(1)
+  expect Fs.files.keys().sorted() == [usual_file, "{usual_file}.lock"]
 }
 
 test "a second game is refused, even through a link, but can look" {
   var first = opened()
   first.save(nudged(1))
   file_details.make_symlink("state/orbit/progress", "link")
-  second = each(place(), Place { folder: ".", file: "link" })
+  second = each(usual(), SaveName { folder: ".", file: "link" })
   expect open(second) fails Problem { reason: "it's in use by another game" }
   expect load(second.file) == nudged(1)
 }
 
 test "games on two files in one folder don't get in each other's way" {
   _first = opened()
-  expect open(Place { ..place(), file: "state/orbit/other" }).1 == Game()
+  expect open(SaveName { ..usual(), file: "state/orbit/other" }).1 == Game()
 }
 
 test "a file that can't be read or made is refused" {
   Fs.files["plain"] = []
   io.make_folders("folder")
-  expect open(Place { folder: ".", file: "folder" }) fails Problem { .. }
-  expect open(Place { folder: "plain", file: "plain/progress" }) fails Problem { .. }
+  expect open(SaveName { folder: ".", file: "folder" }) fails Problem { .. }
+  expect open(SaveName { folder: "plain", file: "plain/progress" }) fails Problem { .. }
   expect Fs.files.keys() == ["plain"]
 
   Fs.free_bytes = 0
-  expect open(place()) fails Problem { .. }
+  expect open(usual()) fails Problem { .. }
 }
 
 test "a damaged file isn't opened, or written over if that happens during play" {
   var file = opened()
-  Fs.files[name] = copy "oops".bytes
+  Fs.files[usual_file] = copy "oops".bytes
   expect file.save(nudged(1)) fails Problem { reason: "line 1: expected \"One Table to Orbit\"" }
   _ = take file
-  expect open(place()) fails Problem { reason: "line 1: expected \"One Table to Orbit\"" }
-  expect Fs.files[name] == "oops".bytes
+  expect open(usual()) fails Problem { reason: "line 1: expected \"One Table to Orbit\"" }
+  expect Fs.files[usual_file] == "oops".bytes
 }
 
 test "a save replaces a sound edit, and brings back a file or folder that was removed" {
   var file = opened()
   match each(0..3) {
-    0 => io.save(place().file, save_text.write(nudged(2)))
-    1 => io.remove(place().file)
+    0 => io.save(usual().file, save_text.write(nudged(2)))
+    1 => io.remove(usual().file)
     else => io.remove_tree("state")
   }
 
   file.save(nudged(1))
-  expect load(place().file) == nudged(1) and open(place()) fails Problem { .. }
+  expect load(usual().file) == nudged(1) and open(usual()) fails Problem { .. }
 }
 
 test "a save with no link isn't blamed on one, if its folder is replaced or closed to me" {
@@ -84,7 +84,7 @@ test "a save with no link isn't blamed on one, if its folder is replaced or clos
 
 test "if my lock is removed, I don't save over a game that started since" {
   var first = opened()
-  io.remove("{place().file}.lock")
+  io.remove("{usual().file}.lock")
   var second = opened()
   expect first.save(nudged(1)) fails Problem { reason: "it's in use by another game" }
   second.save(nudged(2))
@@ -93,14 +93,14 @@ test "if my lock is removed, I don't save over a game that started since" {
     expect first.save(nudged(1)) fails Problem { reason: "it was changed outside this game" }
   }
 
-  expect load(place().file) == nudged(2)
+  expect load(usual().file) == nudged(2)
 }
 
 test "a file that's moved along with its lock is in a new place, where an edit is left alone" {
   var file = opened()
-  io.rename(place().file, "moved")
-  io.rename("{place().file}.lock", "moved.lock")
-  file_details.make_symlink("/here/moved", place().file)
+  io.rename(usual().file, "moved")
+  io.rename("{usual().file}.lock", "moved.lock")
+  file_details.make_symlink("/here/moved", usual().file)
   io.save("moved", save_text.write(nudged(2)))
   expect file.save(nudged(1)) fails Problem { reason: "it was changed outside this game" }
   io.remove("moved")
@@ -110,26 +110,26 @@ test "a file that's moved along with its lock is in a new place, where an edit i
 
 test "a link that's spelled another way leads to the same place, where an edit is replaced" {
   io.make_folders("state/orbit")
-  file_details.make_symlink("real", place().file)
+  file_details.make_symlink("real", usual().file)
   var file = opened()
-  io.remove(place().file)
-  file_details.make_symlink("/here/state/orbit/real", place().file)
-  io.save(place().file, save_text.write(nudged(2)))
+  io.remove(usual().file)
+  file_details.make_symlink("/here/state/orbit/real", usual().file)
+  io.save(usual().file, save_text.write(nudged(2)))
   file.save(nudged(1))
   expect load("state/orbit/real") == nudged(1)
 }
 
 test "once a save has been refused, moving the other game's file back doesn't get it saved over" {
   var first = opened()
-  io.rename(place().file, "moved")
-  file_details.make_symlink("/here/moved", place().file)
+  io.rename(usual().file, "moved")
+  file_details.make_symlink("/here/moved", usual().file)
   var second = opened()
   second.save(nudged(2))
   expect first.save(nudged(1)) fails Problem { reason: "it's in use by another game" }
-  io.rename("moved", place().file)
+  io.rename("moved", usual().file)
   expect first.save(nudged(1)) fails Problem { reason: "it was changed outside this game" }
   second.save(nudged(3))
-  expect load(place().file) == nudged(3)
+  expect load(usual().file) == nudged(3)
 }
 
 test "a power cut at any point leaves the old save or the new, and the new once it's saved" {
@@ -145,7 +145,7 @@ test "a power cut at any point leaves the old save or the new, and the new once 
 
   _ = take file
   Disk.restart(each(0..4))
-  progress = open(place()).1.progress()
+  progress = open(usual()).1.progress()
   expect progress == nudged(2) or not is_saved and progress == nudged(1)
 }
 
@@ -153,11 +153,11 @@ test "a power cut at any point leaves the old save or the new, and the new once 
 type Spot = home | beside | synced
 type Player = first | second
 
-fn Spot.place(self) -> Place {
+fn Spot.save_name(self) -> SaveName {
   match self {
-    :home => Place { folder: "/here", file: "/here/save" }
-    :beside => Place { folder: "/here", file: "/here/other" }
-    :synced => Place { folder: "/here/sync", file: "/here/sync/save" }
+    :home => SaveName { folder: "/here", file: "/here/save" }
+    :beside => SaveName { folder: "/here", file: "/here/other" }
+    :synced => SaveName { folder: "/here/sync", file: "/here/sync/save" }
   }
 }
 
@@ -203,11 +203,11 @@ fn World.contents(self, spot: Spot) -> List<u8> {
 }
 
 fn World.put(edit self, spot: Spot, entry: Entry) {
-  io.remove(spot.place().file)
+  io.remove(spot.save_name().file)
   match entry {
     :missing => {}
-    :link(to) => file_details.make_symlink(to.place().file, spot.place().file)
-    :file(contents) => io.save(spot.place().file, contents)
+    :link(to) => file_details.make_symlink(to.save_name().file, spot.save_name().file)
+    :file(contents) => io.save(spot.save_name().file, contents)
   }
 
   @entries[spot] = entry
@@ -218,7 +218,7 @@ fn bytes_of(progress: Progress) -> List<u8> { save_text.write(progress).into_byt
 fn World.change(edit self, change: Change) {
   match change {
     :move(from, to) | :move_and_link(from, to) => if from != to and @at(from) is not :missing {
-      io.rename(from.place().file, to.place().file)
+      io.rename(from.save_name().file, to.save_name().file)
       @entries[to] = @at(from)
       @put(from, if change is :move(_, _) { :missing } else { :link(to) })
     }
@@ -228,7 +228,7 @@ fn World.change(edit self, change: Change) {
     :empty(spot) => @put(spot, :file([]))
     :remove(spot) => @put(spot, :missing)
     :remove_lock(spot) => {
-      io.remove("{spot.place().file}.lock")
+      io.remove("{spot.save_name().file}.lock")
       _ = @holders.swap_remove(spot)
     }
     :quit(player) => {
@@ -242,18 +242,18 @@ const in_use = "it's in use by another game"
 
 fn World.start(edit self, player: Player, named: Spot) {
   spot = @follow(named) else {
-    expect open(named.place()) fails Problem { .. }
+    expect open(named.save_name()) fails Problem { .. }
     return
   }
 
   if @holders.has(spot) {
-    expect open(named.place()) fails Problem { reason: in_use }
+    expect open(named.save_name()) fails Problem { reason: in_use }
     return
   }
 
   if @at(spot) is :missing { @entries[spot] = :file(bytes_of(Game().progress())) }
   @holders[spot] = player
-  @games[player] = Playing { named, file: open(named.place()).0, last_seen: @contents(spot) }
+  @games[player] = Playing { named, file: open(named.save_name()).0, last_seen: @contents(spot) }
 }
 
 fn World.save(edit self, player: Player, progress: Progress) {
@@ -269,7 +269,7 @@ fn World.save(edit self, player: Player, progress: Progress) {
   if refusal is none { game.last_seen = bytes_of(progress) }
 
   // Unless I'm told otherwise, a restart has what I saved.
-  expect refusal is not none or load(named.place().file) == progress
+  expect refusal is not none or load(named.save_name().file) == progress
 
   spot = @follow(named) else return
   if @holders.get(spot) != player {
@@ -292,10 +292,10 @@ fn World.save(edit self, player: Player, progress: Progress) {
 
 fn World.expect_same_disk(self) {
   for spot in Spot.all {
-    file = spot.place().file
+    file = spot.save_name().file
     match @at(spot) {
       :missing => expect not io.exists(file)
-      :link(to) => expect file_details.link_target(file) == to.place().file.display().bytes
+      :link(to) => expect file_details.link_target(file) == to.save_name().file.display().bytes
       :file(contents) => expect io.stat_no_follow(file)?.kind == :file and io.read(file) == contents
     }
   }
@@ -316,7 +316,7 @@ test "however files are moved and linked, a save goes where its name leads, and 
 }
 
 // Makes drive/games/orbit, and returns each kind of name that leads through links to a file there.
-fn each_linked_place() -> Place {
+fn each_linked_name() -> SaveName {
   io.make_folders("drive/games/orbit")
   io.make_folders("home")
   top: Path = if each(false, true) { "/here/drive" } else { "../drive" }
@@ -327,17 +327,17 @@ fn each_linked_place() -> Place {
   file_details.make_symlink("to_folder/real", "home/through_link")
   file_details.make_symlink("home/to_file", "bare")
   each(
-    Place { folder: "home", file: "home/to_file" },
-    Place { folder: "home", file: "home/to_link" },
-    Place { folder: "home", file: "home/through_link" },
-    Place { folder: "home/to_folder", file: "home/to_folder/real" },
-    Place { folder: "home/to_games/orbit", file: "home/to_games/orbit/real" },
-    Place { folder: ".", file: "bare" },
+    SaveName { folder: "home", file: "home/to_file" },
+    SaveName { folder: "home", file: "home/to_link" },
+    SaveName { folder: "home", file: "home/through_link" },
+    SaveName { folder: "home/to_folder", file: "home/to_folder/real" },
+    SaveName { folder: "home/to_games/orbit", file: "home/to_games/orbit/real" },
+    SaveName { folder: ".", file: "bare" },
   )
 }
 
 test "whatever links lead to my save, and whichever folder is removed, the next save is there" {
-  linked = each_linked_place()
+  linked = each_linked_name()
   var file = open(linked).0
   removed: Path = each("drive", "drive/games", "drive/games/orbit")
   io.remove_tree(removed)
@@ -347,7 +347,7 @@ test "whatever links lead to my save, and whichever folder is removed, the next 
 }
 
 test "whatever links lead to my save, a missing folder is given as the reason, and isn't made" {
-  linked = each_linked_place()
+  linked = each_linked_name()
   removed: Path = each("drive", "drive/games", "drive/games/orbit")
   io.remove_tree(removed)
 
@@ -363,7 +363,7 @@ test "whatever links lead to my save, a missing folder is given as the reason, a
 }
 
 test "a link into a folder that I may not enter is still blamed on access" {
-  linked = each_linked_place()
+  linked = each_linked_name()
   file_details.chmod("drive", 0)
   expect open(linked) fails Problem { reason: "can't read it: access is denied" }
 }

@@ -143,6 +143,16 @@ test "a file that can't be read is refused" {
   })
 }
 
+test "a name that can only be a folder's is refused" {
+  on_machine(() => {
+    name = each("new/.", "new/..")
+    expect run_command("--save {name}") == CommandResult {
+      exit_code: 1,
+      stderr: "orbit: {name}: can't make its folder: no such file or folder\n",
+    }
+  })
+}
+
 test "a second game on the same file is refused, until the first has ended" {
   on_machine(() => {
     first = start_game()
