@@ -163,16 +163,12 @@ pub spec fn Attempt.has_no_idle_undo(self) -> Bool {
   @past.last() != @plan and every at in 1..@past.size { @past[at - 1] != @past[at] }
 }
 
-// Replaces the table with as many of these rows as fit. This can't be undone by itself, so call
-// `checkpoint` first.
+// Replaces the table with as many of these rows as fit. It adds no undo step, so it's for the table
+// that a mission begins with. An edit goes through `change_to`.
 pub fn Attempt.set_rows(edit self, rows: [Row]) {
   require not rows.is_empty()
 
   claim @plan.rows == rows[..min(rows.size, @mission.max_rows)]
-  claim if score_of(@mission, @plan.rows) is some(fuel) {
-    @best is some(best) and best.fuel >= fuel
-  }
-
   claim @best == old @best or @best?.plan == @plan
   claim if has_scored(@mission, @plan.rows, old @best) { @best == old @best }
   claim @past == old @past
@@ -181,13 +177,6 @@ pub fn Attempt.set_rows(edit self, rows: [Row]) {
   fuel = score_of(@mission, @plan.rows) else return
   if @best is some(best) and best.fuel >= fuel { return }
   @best = Best { fuel, plan: @plan }
-}
-
-// Makes the current table the one that the next undo returns to.
-pub fn Attempt.checkpoint(edit self) {
-  claim self == Attempt { ..old self, past: old @past + [@plan] }
-
-  @past.push(@plan)
 }
 
 // Replaces the table as an edit that can be undone, unless it's the same. Returns whether it did.
@@ -200,7 +189,7 @@ pub fn Attempt.change_to(edit self, rows: [Row]) -> Bool {
   claim if has_scored(@mission, @plan.rows, old @best) { @best == old @best }
 
   if Timetable(rows, @mission.max_rows) == @plan { return false }
-  @checkpoint()
+  @past.push(@plan)
   @set_rows(rows)
   true
 }

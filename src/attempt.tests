@@ -29,12 +29,10 @@ test "a table that's too long is cut before it's scored" {
   expect attempt.plan.rows == solution(:the_eye) and attempt.best?.fuel == 376
 }
 
-test "undo returns to each checkpoint, and keeps the best score" {
+test "undo returns to the table before each edit, and keeps the best score" {
   var attempt = Attempt(:first_light)
-  attempt.checkpoint()
-  attempt.set_rows([row(1, 0, 0)])
-  attempt.checkpoint()
-  attempt.set_rows(solution(:first_light))
+  expect attempt.change_to([row(1, 0, 0)])
+  expect attempt.change_to(solution(:first_light))
 
   expect attempt.undo() and attempt.plan.rows == [row(1, 0, 0)]
   expect attempt.undo() and attempt.plan.rows == opening

@@ -240,6 +240,7 @@ pub fn Game.apply(edit self, action: Action) {
       or action is :next_mission and other == @mission and not kept.is_edited()
   }
 
+  // The notice and the question last for one action, and a run of nudges until any other.
   @notice.clear()
   was_asking = replace(edit @is_asking, false)
   if action is not :nudge(_) { @is_nudging = false }
@@ -284,9 +285,15 @@ fn Game.nudge(edit self, amount: Int) {
   claim stays_in_mission(old self, self) and @typed == old @typed
   claim is_nudged(old @rows(), @rows(), old @row, old @field, amount)
 
-  field = @field
-  value = (@rows()[@row].get(field) + amount).clamp(field.low, field.high)
-  @is_nudging = @change_table((edit plan, at) => plan.set(at, field, value))
+  var plan = copy @attempt().plan
+  value = (plan.rows[@row].get(@field) + amount).clamp(@field.low, @field.high)
+  plan.set(@row, @field, value) catch _ { panic("the value is within its cell's range") }
+
+  // A run of nudges is one edit to the table that it began with, so each takes back the run so far.
+  // If that leaves no edit, the run is over, since the next would take back an earlier one.
+  edit current = @attempts[Int(@mission)]
+  if @is_nudging { _ = current.undo() }
+  @is_nudging = current.change_to(plan.rows)
 }
 
 fn Game.enter_typed(edit self) {
@@ -351,7 +358,8 @@ fn Game.start_over(edit self) {
   @notice = "This mission was started over."
 }
 
-// Makes a change, which is given the selected row, and returns whether that leaves an edit to undo.
+// Makes a change, which is given the selected row, as an edit of its own. Returns false if it's
+// refused, and the notice then says why.
 fn Game.change_table(edit self, change: fn(edit Timetable, Size) fails Refusal) -> Bool {
   var plan = copy @attempt().plan
   change(edit plan, @row) catch refusal {
@@ -359,12 +367,10 @@ fn Game.change_table(edit self, change: fn(edit Timetable, Size) fails Refusal) 
     return false
   }
 
-  // A run of nudges is one edit to the table that it began with, so it's none if it ends there.
   edit current = @attempts[Int(@mission)]
-  if @is_nudging { _ = current.undo() }
-  is_edit = current.change_to(plan.rows)
+  _ = current.change_to(plan.rows)
   @row = nearest_row(@row, current)
-  is_edit
+  true
 }
 
 // When a table gets shorter, the selection moves up with its end.

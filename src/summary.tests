@@ -7,8 +7,7 @@ test "a mission that wasn't played isn't mentioned" {
 
 test "the best table is listed, and then the current one if it's different" {
   var attempt = Attempt(:the_eye)
-  attempt.checkpoint()
-  attempt.set_rows(solution(:the_eye))
+  expect attempt.change_to(solution(:the_eye))
   best: List<Text> = [
     "Mission 5, Eye of the Storm: 376 kg left (par 300)",
     "  74s 12° 91% | 56s 69° 81% | 274s 120° 5%",
