@@ -1,4 +1,6 @@
 // The whole game's state, and what each action does to it. This knows nothing about the screen.
+part game_rules
+
 import parallel
 import ./attempt { Attempt, Work }
 import ./flight { fly, later_rows_change_nothing_earlier }
@@ -54,13 +56,6 @@ pub type Game {
   claim if @is_asking or @is_nudging { @typed.is_empty() }
   claim every method { keeps_best_scores(old @attempts, @attempts) }
 
-// No mission's best score is lost or goes down.
-pub spec fn keeps_best_scores(before: [Attempt], after: [Attempt]) -> Bool {
-  after.size == before.size and every at in 0..before.size {
-    if before[at].best is some(was) { after[at].best is some(now) and now.fuel >= was.fuel }
-  }
-}
-
 pub fn Game.new() -> Game { Game { attempts: Mission.all.map(each => Attempt(each)) } }
 
 // What's saved of a game: the mission being played, and the work on each mission, in order.
@@ -101,19 +96,6 @@ pub fn Game.rows(self) -> [Row] {
   @attempt().plan.rows
 }
 
-// The table as I see it, with the number that I've typed in its cell if it's in range there.
-pub spec fn rows_as_typed(game: Game) -> [Row] {
-  rows = game.attempts[Int(game.mission)].plan.rows
-  value = game.typed.to_int() else return rows
-  changed = rows[game.row].changed(game.field, value) else return rows
-  rows[..game.row] + [changed] + rows[game.row + 1..]
-}
-
-// The number that I've typed is out of its cell's range.
-pub spec fn has_bad_number(game: Game) -> Bool {
-  game.typed.to_int() is some(value) and not (game.field.low <= value <= game.field.high)
-}
-
 // Returns false if a number has been typed that its cell would refuse.
 pub fn Game.can_enter(self) -> Bool {
   claim result == not has_bad_number(self)
@@ -122,123 +104,40 @@ pub fn Game.can_enter(self) -> Bool {
   @rows()[@row].changed(@field, value) is not none
 }
 
-// It's the same mission, and no other mission's attempt has changed.
-spec fn stays_in_mission(before: Game, after: Game) -> Bool {
-  after.mission == before.mission and every other: Mission {
-    other == before.mission or after.attempts[Int(other)] == before.attempts[Int(other)]
-  }
-}
-
-pub spec fn replaces_table(action: Action) -> Bool {
-  action is :undo | :restore_best | :next_mission | :previous_mission
-}
-
-// A nudge changes just one cell, and stops at the end of its range.
-pub spec fn is_nudged(was: [Row], now: [Row], at: Size, field: Field, amount: Int) -> Bool {
-  value = (was[at].get(field) + amount).clamp(field.low, field.high)
-  was[at].changed(field, value) is some(row) and now == was[..at] + [row] + was[at + 1..]
-}
-
-// A split halves just one row, unless the table is full or the row lasts only a second.
-pub spec fn is_split(was: [Row], now: [Row], at: Size, max_rows: Size) -> Bool {
-  if was.size == max_rows or was[at].seconds == 1 { return now == was }
-  now.size == was.size + 1
-    and now[..at] == was[..at]
-    and now[at + 2..] == was[at + 1..]
-    and timetable.are_halves(now[at], now[at + 1], was[at])
-}
-
-// A deletion removes just one row, unless it's the only one.
-pub spec fn is_deleted(was: [Row], now: [Row], at: Size) -> Bool {
-  now == if was.size == 1 { was } else { was[..at] + was[at + 1..] }
-}
-
 pub fn Game.apply(edit self, action: Action) {
-  // An edit changes no row above the selected one, and no rocket's flight through those rows.
-  spec was = old @rows()
-  spec above = old @row
-  spec starts_over = action is :start_over and old @is_asking
-  spec is_replaced = replaces_table(action) or starts_over
-  claim is_replaced or @mission == old @mission and @rows()[..above] == was[..above]
+  // Typing. game_rules.stet spells out each rule, under the same headings.
+  claim types_apart_from_the_table(old self, action, self)
+  claim enters_my_number(old self, action, self)
+  claim loses_nothing_to_a_refused_number(old self, action, self)
+
+  // Edits
+  claim makes_just_that_edit(old self, action, self)
+  claim keeps_rows_above(old self, action, self)
+
+  // Flights
+  claim every rocket: Rocket { keeps_flight_above(old self, action, self, rocket) } by {
+    later_rows_change_nothing_earlier(rocket, old @rows(), @rows(), old @row)
+  }
+
   claim every rocket: Rocket {
-    if not is_replaced and fly(rocket, was) returns before {
-      if fly(rocket, @rows()) returns after {
-        every at in 0..above { identical(after.legs[at], before.legs[at]) }
-      }
-    }
+    splits_without_changing_the_end(old self, action, self, rocket)
   } by {
-    later_rows_change_nothing_earlier(rocket, was, @rows(), above)
-  }
-
-  // Typing changes no table, and any other action leaves no number half typed.
-  claim if action is :digit(_) | :backspace | :cancel {
-    @attempts == old @attempts
-  } else {
-    @typed.is_empty()
-  }
-
-  // A refused number costs me no table, undo or best score, and leaves me in the same mission and
-  // cell, unless I chose another cell.
-  spec is_refused = has_bad_number(old self)
-  claim if is_refused { @attempts == old @attempts and @mission == old @mission }
-  claim if is_refused and action is not :move(_, _) { @row == old @row and @field == old @field }
-
-  // Each edit is made to the table as I typed it, and changing missions leaves that table behind.
-  spec seen = rows_as_typed(old self)
-  claim if action is :enter | :move(_, _) { @rows() == seen }
-  claim if not is_refused and action is :nudge(amount) {
-    is_nudged(seen, @rows(), old @row, old @field, amount)
-  }
-
-  claim if not is_refused and action is :split {
-    is_split(seen, @rows(), old @row, @mission.max_rows)
-  }
-
-  claim if not is_refused and action is :delete { is_deleted(seen, @rows(), old @row) }
-  claim if action is :next_mission | :previous_mission {
-    @attempts[Int(old @mission)].plan.rows == seen
-  }
-
-  claim if not is_refused and action is :restore_best and @attempt().best is some(best) {
-    @rows() == best.plan.rows
-  }
-
-  // Adding a row never changes how any rocket's flight ends.
-  claim every rocket: Rocket {
-    if action is :split and fly(rocket, seen) returns before {
-      if fly(rocket, @rows()) returns after { identical(after.end(), before.end()) }
-    }
-  } by {
+    spec seen = rows_as_typed(old self)
     if action is :split and @rows() != seen {
-      flight.splitting_changes_no_flight(rocket, seen, @rows(), above, seen.size - 1)
+      flight.splitting_changes_no_flight(rocket, seen, @rows(), old @row, seen.size - 1)
     }
   }
 
-  // An undo changes the table exactly when there's an edit to undo, counting the typed number.
-  claim if not is_refused and action is :undo {
-    (@rows() != seen) == (seen != was or old @attempt().can_undo())
-  }
+  // Undo
+  claim undoes_if_there_is_an_edit(old self, action, self)
+  claim keeps_undo_steps(old self, action, self)
 
-  // The first request to start over only enters my number and asks, and anything else withdraws it.
-  claim @is_asking == (action is :start_over and not old @is_asking and not is_refused)
-  claim if @is_asking { @rows() == seen and @notice == question }
+  // Starting over
+  claim asks_before_starting_over(old self, action, self)
+  claim starts_just_this_mission_over(old self, action, self)
 
-  // The second leaves this mission as in a new game, and changes no other.
-  claim if starts_over { @attempt().is_fresh() and @row == 0 and @field is :seconds }
-  claim if action is :start_over { stays_in_mission(old self, self) }
-
-  // Nothing else costs any mission more than its last undo step, or forgets that it lost some.
-  claim every each: Mission {
-    starts_over or @attempts[Int(each)].keeps_history((old @attempts)[Int(each)])
-  }
-
-  // My work on other missions is left alone. Only one with no edits takes the table along.
-  claim every other: Mission {
-    kept = (old @attempts)[Int(other)]
-    other == old @mission
-      or @attempts[Int(other)] == kept
-      or action is :next_mission and other == @mission and not kept.is_edited()
-  }
+  // Missions
+  claim leaves_other_missions_alone(old self, action, self)
 
   // The notice and the question last for one action, and a run of nudges until any other.
   @notice.clear()
@@ -284,6 +183,7 @@ fn Game.nudge(edit self, amount: Int) {
 
   claim stays_in_mission(old self, self) and @typed == old @typed
   claim is_nudged(old @rows(), @rows(), old @row, old @field, amount)
+  claim @attempt().keeps_history(old @attempt())
 
   var plan = copy @attempt().plan
   value = (plan.rows[@row].get(@field) + amount).clamp(@field.low, @field.high)
