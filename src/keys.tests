@@ -1,12 +1,10 @@
 // What each key does. view.tests has what each screen shows.
-import extra/tui
 import ./driver { Driver, game_after, keys_for, screen_after }
-import ./game { Action, Game }
 import ./helpers { opening, row, solution }
 import /test/expected { question, started_over, win, win_but_for_enter }
 
 // Returns whether it has quit, and the game and its screen, after this event at the table.
-fn outcome(game: Game, event: tui.Event) -> (Bool, Game, Text) {
+fn outcome(game: Game, event: Event) -> (Bool, Game, Text) {
   var driver = Driver(from: game)
   driver.send(event)
   (driver.has_quit(), driver.app.game, driver.screen())
@@ -176,7 +174,7 @@ test "a refused number doesn't stop q in a terminal that has shrunk" {
 }
 
 // Returns every key that the table listens for, but those that type a number or choose a cell.
-fn commands() -> List<tui.Event> {
+fn commands() -> List<Event> {
   Driver().active_events().filter(event => {
     event is not :key(:char('0'..='9' | 'h' | 'j' | 'k' | 'l'), _)
       and event is not :key(:backspace | :escape | :tab | :up | :down | :left | :right, _)

@@ -1,47 +1,20 @@
-// What the screen shows, and what each key does.
+// Which screen is showing, which keys it takes, and what it draws.
 import extra/term_ui as ui
-import extra/tui { Key, Run }
+import extra/tui { Run }
 import ./advice
 import ./autosave { Saving }
 import ./charts
 import ./display { muted, strong }
 import ./flight
-import ./game { Action, Game, has_bad_number, keeps_best_scores }
+import ./game { Game, has_bad_number, keeps_best_scores }
 import ./help
+import ./keys
 import ./mission { Fleet, Mission, fly_all }
 import ./replay { Replay }
 import ./rocket { max_stress }
 import ./sheet
 
 const min_lines = 20
-
-const bindings: List<(Key, Action)> = [
-  (:up, :move(-1, 0)),
-  (:char('k'), :move(-1, 0)),
-  (:down, :move(1, 0)),
-  (:char('j'), :move(1, 0)),
-  (:left, :move(0, -1)),
-  (:char('h'), :move(0, -1)),
-  (:right, :move(0, 1)),
-  (:char('l'), :move(0, 1)),
-  (:char('+'), :nudge(1)),
-  (:char('='), :nudge(1)),
-  (:char('-'), :nudge(-1)),
-  (:char(']'), :nudge(10)),
-  (:page_up, :nudge(10)),
-  (:char('['), :nudge(-10)),
-  (:page_down, :nudge(-10)),
-  (:backspace, :backspace),
-  (:enter, :enter),
-  (:escape, :cancel),
-  (:char('a'), :split),
-  (:char('x'), :delete),
-  (:char('u'), :undo),
-  (:char('b'), :restore_best),
-  (:char('n'), :next_mission),
-  (:char('p'), :previous_mission),
-  (:char('r'), :start_over),
-]
 
 type Screen = editor | help | launch(Replay)
 
@@ -62,7 +35,7 @@ pub fn show(edit app: App, saving: Saving = :off) {
   // Quitting leaves no number half typed, on any screen.
   claim if ui.quit called { app.game.typed.is_empty() }
 
-  if app.game.is_asking { withdraw_at_other_keys(edit app.game) }
+  keys.withdraw_question_at_other_keys(edit app.game)
   ui.with_size((columns, lines) => {
     if columns < sheet.width or lines < min_lines {
       ui.text(
@@ -70,7 +43,7 @@ pub fn show(edit app: App, saving: Saving = :off) {
       )
 
       // A refused number can't be typed again on this screen, so it doesn't stop q.
-      if ui.is_pressed(:char('q')) {
+      if keys.is_pressed(keys.quit) {
         app.game.apply(:enter)
         ui.quit()
       }
@@ -80,22 +53,12 @@ pub fn show(edit app: App, saving: Saving = :off) {
   })
 }
 
-// Some keys give no action, such as Ctrl-Z, but they too come between two presses of r. Watching
-// for them costs a pass for each key, so it's only done while the question shows. Unlike
-// `intercept_keys`, `on_event` also sees keys that the library has no name for.
-fn withdraw_at_other_keys(edit game: Game) {
-  ui.on_event(event => {
-    if event is not :key(:char('r'), :plain) { game.apply(:cancel) }
-    false
-  })
-}
-
 fn screen(edit app: App, saving: Saving) {
   claim keeps_best_scores(old app.game.attempts, app.game.attempts)
 
   match edit app.screen {
     :editor => {
-      take_edits(edit app.game)
+      keys.take_actions(edit app.game)
       editor(app.game, saving)
       offer_ways_out(edit app)
     }
@@ -109,6 +72,8 @@ fn screen(edit app: App, saving: Saving) {
     }
   }
 }
+
+// ## Going from screen to screen
 
 // Leaving the table enters the number that was typed, as any other command does.
 fn offer_ways_out(edit app: App) {
@@ -124,13 +89,13 @@ fn offer_ways_out(edit app: App) {
       and app.game.mission == old app.game.mission
   }
 
-  if ui.is_pressed(:char('?')) {
+  if keys.is_pressed(keys.help) {
     if enter(edit app.game) { app.screen = :help }
-  } else if ui.is_pressed(:char(' ')) {
+  } else if keys.is_pressed(keys.launch) {
     if enter(edit app.game) {
       app.screen = :launch(Replay(app.game.mission, app.game.rows()))
     }
-  } else if ui.is_pressed(:char('q')) {
+  } else if keys.is_pressed(keys.quit) {
     if enter(edit app.game) { ui.quit() }
   }
 }
@@ -142,36 +107,16 @@ fn enter(edit game: Game) -> Bool {
   is_accepted
 }
 
-// Here q goes back too, so that leaving a page never ends the game by accident.
 fn offer_way_back(edit app: App) {
   key_line([("space", "back to the table")])
-  for key in [Key.char(' '), Key.escape, Key.enter, Key.char('q')] {
-    if ui.is_pressed(key) { app.screen = :editor }
-  }
-
-  if is_line_feed_pressed() { app.screen = :editor }
+  if keys.is_back_pressed() { app.screen = :editor }
 }
 
-// A line feed arrives as Ctrl-J, and does what Enter does.
-fn is_line_feed_pressed() -> Bool { ui.is_pressed(:char('j'), mods: :ctrl) }
+// ## Drawing
 
 fn launch(edit film: Replay) {
   if not film.is_over() and ui.every("frame", replay.frame_time) { film.advance() }
   ui.canvas((edit frame) => film.draw(edit frame))
-}
-
-fn take_edits(edit game: Game) {
-  for (key, action) in bindings {
-    if ui.is_pressed(key) { game.apply(action) }
-  }
-
-  // Some terminals send Backspace as Ctrl-H.
-  if ui.is_pressed(:char('h'), mods: :ctrl) { game.apply(:backspace) }
-  if is_line_feed_pressed() { game.apply(:enter) }
-
-  for digit in 0..=9 {
-    if ui.is_pressed(:char(Char(u8('0' + digit)))) { game.apply(:digit(digit)) }
-  }
 }
 
 fn editor(game: Game, saving: Saving) {
@@ -222,9 +167,9 @@ fn status_line(game: Game, fleet: Fleet) {
   ui.label(advice.advise(game.mission, fleet), style: style)
 }
 
-fn key_line(keys: [(Str, Str)]) {
+fn key_line(hints: [(Str, Str)]) {
   var runs = List<Run>()
-  for (key, meaning) in keys {
+  for (key, meaning) in hints {
     runs.push(Run { text: key, style: strong })
     runs.push(Run { text: " {meaning}  ", style: muted })
   }
