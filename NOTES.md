@@ -59,7 +59,8 @@ These are the ones that neither SPEC.md nor README.md gives.
   withdraws it too, and so does a sequence that the game doesn't know.
 - On the help page, during a launch and in a terminal that's too small, `r` does nothing.
 - On the help page and during a launch, `q` goes back to the table instead of quitting, as Space,
-  Esc, Enter and Ctrl-J do.
+  Esc and Enter do.
+- A line feed (Ctrl-J) does just what Enter does, on every screen.
 - Quitting prints each mission's best table, and its current one if that's different and has edits.
 - Ctrl-C exits with 130, and a signal ends the game by that signal, even if the last save fails.
 
