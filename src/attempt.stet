@@ -118,6 +118,7 @@ pub fn Attempt.resume(mission: Mission, work: Work) -> Attempt {
   attempt.has_lost_steps = work.has_lost_steps
   attempt.set_rows(tables[0].rows)
   for at in 1..tables.size {
+    // The tables entered so far are the attempt's undo steps and its table.
     invariant if work.is_sound(mission) {
       attempt.plan == tables[at - 1] and attempt.past == tables[..at - 1]
     }
